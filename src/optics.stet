@@ -1,0 +1,66 @@
+// How much light a grain lets through between crossed polarizers, at each angle of the stage.
+
+// The stage turns in notches.
+pub const notch_degrees = 5
+pub const quarter_turn = 18
+pub const full_turn = 72
+
+pub type Angle = Int where 0 <= it < full_turn
+
+// An angle within a quarter turn, which is all that the light depends on.
+pub type Phase = Int where 0 <= it < quarter_turn
+
+// How many notches the stage is from the nearest angle at which a grain is dark.
+pub type Offset = Int where 0 <= it <= quarter_turn / 2
+
+// `leeway` is the largest offset at which the mineral is still dim. Those that shine more strongly
+// have less.
+pub table Mineral | leeway: Offset {
+  quartz          | 3
+  plagioclase     | 2
+  garnet          | 0
+  biotite         | 2
+  hornblende      | 2
+  augite          | 2
+  olivine         | 2
+  muscovite       | 1
+  calcite         | 1
+}
+
+pub type Light = dark | dim | bright
+
+// `id` tells the grains of one slice apart, and `extinction` is where this one goes dark.
+pub data Grain { id: Size, mineral: Mineral, extinction: Phase }
+
+// Returns the angle after turning by `notches`, where clockwise is positive.
+pub fn turned(angle: Angle, notches: Int) -> Angle { (angle + notches).floor_mod(full_turn) }
+
+pub fn Grain.offset(self, angle: Angle) -> Offset {
+  // Garnet bends light alike in every direction, so every angle is a dark one.
+  if @mineral == :garnet { return 0 }
+
+  past = (angle - @extinction).floor_mod(quarter_turn)
+  min(past, quarter_turn - past)
+}
+
+pub fn Grain.light(self, angle: Angle) -> Light {
+  offset = @offset(angle)
+  if offset == 0 { :dark } else if offset <= @mineral.leeway { :dim } else { :bright }
+}
+
+pub proof fn a_quarter_turn_changes_no_light(grain: Grain, angle: Angle) {
+  claim grain.light(turned(angle, 90 / notch_degrees)) == grain.light(angle)
+}
+
+pub proof fn garnet_is_always_dark(grain: Grain, angle: Angle) {
+  claim if grain.mineral == :garnet { grain.light(angle) == :dark }
+}
+
+// Of the 72 angles, that's exactly four, a quarter turn apart.
+pub proof fn other_grains_go_dark_four_times(grain: Grain, angle: Angle) {
+  require grain.mineral != :garnet
+
+  spec first = grain.extinction
+  claim (grain.light(angle) == :dark)
+    == (angle == first or angle == first + 18 or angle == first + 36 or angle == first + 54)
+}
