@@ -1,0 +1,18 @@
+// Small slices for tests.
+import ./optics { Grain, Mineral, Phase }
+import ./slice { Slice, Spot }
+
+// Each grain is a band from top to bottom, two spots wide. The first begins at column 1, next to
+// the start, and glass follows the last.
+pub fn bands(kinds: [(Mineral, Phase)]) -> Slice {
+  var banded = Slice.bare()
+  for id, (mineral, extinction) in kinds {
+    for y in 0..slice.height {
+      for x in 2 * id + 1..=2 * id + 2 {
+        banded.lay(Spot { x, y }, Grain { id, mineral, extinction })
+      }
+    }
+  }
+
+  banded
+}

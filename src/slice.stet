@@ -1,0 +1,102 @@
+// A slice of rock on a glass slide, and the rules for moving on it.
+import ./optics { Angle, Grain }
+
+// Spots are square, and a terminal shows two of them in each character.
+pub const width = 78
+pub const height = 36
+
+pub type Column = Int where 0 <= it < width
+pub type Row = Int where 0 <= it < height
+pub data Spot { x: Column, y: Row }
+
+pub table Direction | dx: Int | dy: Int {
+  left              | -1      | 0
+  right             | 1       | 0
+  up                | 0       | -1
+  down              | 0       | 1
+}
+
+pub table Spin     | notches: Int {
+  clockwise        | 1
+  counterclockwise | -1
+}
+
+pub type Move = step(Direction) | turn(Spin)
+
+// Where the mote is, and how the stage is turned.
+pub data Pose { spot: Spot, angle: Angle }
+
+// The mote starts on the left edge, and is across when it reaches the right one.
+pub const start = Pose { spot: Spot { x: 0, y: height / 2 }, angle: 0 }
+
+pub fn Spot.is_across(self) -> Bool { @x == width - 1 }
+
+pub fn Spot.neighbor(self, direction: Direction) -> Spot? {
+  Spot { x: try Column.of(@x + direction.dx), y: try Row.of(@y + direction.dy) }
+}
+
+// The spot's position in a list of all spots, row by row.
+pub fn Spot.index(self) -> Size { @y * width + @x }
+
+// `ground` has what's under each spot, which is none for bare glass.
+pub type Slice { ground: List<Grain?> } where ground.size == width * height
+
+pub fn Slice.bare() -> Slice { Slice { ground: List.filled(width * height, none) } }
+
+pub fn Slice.grain_at(self, spot: Spot) -> Grain? { @ground[spot.index()] }
+
+pub fn Slice.lay(edit self, spot: Spot, grain: Grain) { @ground[spot.index()] = grain }
+
+// Glass is dark at every angle.
+pub fn Slice.can_stand(self, pose: Pose) -> Bool {
+  claim result == not (@grain_at(pose.spot) is some(grain) and grain.light(pose.angle) == :bright)
+
+  grain = @grain_at(pose.spot) else return true
+  grain.light(pose.angle) is :dark | :dim
+}
+
+// Returns where a move leads, or none if it's refused.
+pub fn Slice.after(self, pose: Pose, move: Move) -> Pose? {
+  claim if result is some(next) { @can_stand(next) }
+
+  next = match move {
+    :step(direction) => Pose { ..pose, spot: try pose.spot.neighbor(direction) }
+    :turn(spin) => Pose { ..pose, angle: optics.turned(pose.angle, spin.notches) }
+  }
+
+  if @can_stand(next) { next } else { none }
+}
+
+// Whether all of these moves are allowed, one after another, and end on the far edge.
+pub spec fn leads_across(slice: Slice, pose: Pose, moves: [Move]) -> Bool {
+  if moves.size == 0 { return pose.spot.x == width - 1 }
+  slice.after(pose, moves[0]) is some(next) and leads_across(slice, next, moves[1..])
+}
+
+pub fn Slice.is_way_across(self, from: Pose, moves: [Move]) -> Bool {
+  claim result == leads_across(self, from, moves)
+
+  var pose = from
+  for done, move in moves {
+    invariant leads_across(self, pose, moves[done..]) == leads_across(self, from, moves)
+
+    pose = @after(pose, move) else return false
+  }
+
+  pose.spot.is_across()
+}
+
+pub table opposite(move: Move) -> Move {
+  :step(:left)             => :step(:right)
+  :step(:right)            => :step(:left)
+  :step(:up)               => :step(:down)
+  :step(:down)             => :step(:up)
+  :turn(:clockwise)        => :turn(:counterclockwise)
+  :turn(:counterclockwise) => :turn(:clockwise)
+}
+
+pub proof fn a_move_can_be_taken_back(slice: Slice, pose: Pose, move: Move) {
+  require slice.can_stand(pose)
+
+  claim if slice.after(pose, move) is some(next) { slice.after(next, opposite(move)) == some(pose) }
+}
