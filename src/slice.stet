@@ -38,6 +38,10 @@ pub fn Spot.neighbor(self, direction: Direction) -> Spot? {
 // The spot's position in a list of all spots, row by row.
 pub fn Spot.index(self) -> Size { @y * width + @x }
 
+pub fn all_spots() -> List<Spot> {
+  List.filled_by(width * height, index => Spot { x: index % width, y: index / width })
+}
+
 // `ground` has what's under each spot, which is none for bare glass.
 pub type Slice { ground: List<Grain?> } where ground.size == width * height
 

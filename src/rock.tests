@@ -1,0 +1,21 @@
+fn cut_by_seed(rock: Rock, seed: Int) -> Slice {
+  var rng = random.new(seed)
+  cut(rock, edit rng)
+}
+
+test "a slice has glass down both sides, and solid rock between" (rock: Rock, seed: Int) {
+  ground = cut_by_seed(rock, seed)
+  for spot in slice.all_spots() {
+    if spot.x < 2 or spot.x >= 76 { expect ground.grain_at(spot) is none }
+    if 4 <= spot.x < 74 { expect ground.grain_at(spot) is not none }
+  }
+}
+
+test "a slice has its rock's minerals and garnets" {
+  rock = each(Rock.all)
+  ground = cut_by_seed(rock, each(0..3))
+  grains = Set.of(slice.all_spots().filter_map(spot => ground.grain_at(spot))).keys()
+  expect grains.count(grain => grain.mineral == :garnet) == rock.garnets
+  expect grains.all(grain => grain.mineral == :garnet or groundmass(rock).has(grain.mineral))
+  expect Set.of(grains.map(grain => grain.id)).size == grains.size
+}
