@@ -29,8 +29,21 @@ pub table Mineral | leeway: Offset {
 
 pub type Light = dark | dim | bright
 
-// `id` tells the grains of one slice apart, and `extinction` is where this one goes dark.
-pub data Grain { id: Size, mineral: Mineral, extinction: Phase }
+pub const stripe_count = 8
+pub type Stripe = Int where 0 <= it < stripe_count
+
+// A grain, or one stripe of a twin crystal. `id` tells the crystals of one slice apart, and
+// `extinction` is where the first stripe goes dark. A crystal that isn't a twin has just that one.
+pub data Grain { id: Size, mineral: Mineral, extinction: Phase, stripe: Stripe = 0 }
+
+// How many notches apart a twin's odd and even stripes go dark.
+const twin_gap = 4
+
+// Each pair of stripes goes dark a notch after the pair before. Without that, the one angle at
+// which both sets are dim would open the whole twin, and it wouldn't be a stair.
+pub fn Grain.dark_phase(self) -> Phase {
+  (@extinction + @stripe % 2 * twin_gap + @stripe / 2) % quarter_turn
+}
 
 // Returns the angle after turning by `notches`, where clockwise is positive.
 pub fn turned(angle: Angle, notches: Int) -> Angle { (angle + notches).floor_mod(full_turn) }
@@ -39,7 +52,7 @@ pub fn Grain.offset(self, angle: Angle) -> Offset {
   // Garnet bends light alike in every direction, so every angle is a dark one.
   if @mineral == :garnet { return 0 }
 
-  past = (angle - @extinction).floor_mod(quarter_turn)
+  past = (angle - @dark_phase()).floor_mod(quarter_turn)
   min(past, quarter_turn - past)
 }
 
@@ -60,7 +73,7 @@ pub proof fn garnet_is_always_dark(grain: Grain, angle: Angle) {
 pub proof fn other_grains_go_dark_four_times(grain: Grain, angle: Angle) {
   require grain.mineral != :garnet
 
-  spec first = grain.extinction
+  spec first = grain.dark_phase()
   claim (grain.light(angle) == :dark)
     == (angle == first or angle == first + 18 or angle == first + 36 or angle == first + 54)
 }

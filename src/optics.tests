@@ -23,3 +23,20 @@ test "the stage goes round in both directions" {
   expect turned(71, 1) == 0 and turned(0, -1) == 71
   expect full_turn * notch_degrees == 360
 }
+
+test "a twin's stripes go dark alternately, and no angle opens them all" {
+  curves = List.filled_by(stripe_count, stripe => {
+    light_curve(Grain { id: 0, mineral: :plagioclase, extinction: 2, stripe })
+  })
+
+  expect curves == [
+    ".._..#############",
+    "####.._..#########",
+    "#.._..############",
+    "#####.._..########",
+    "##.._..###########",
+    "######.._..#######",
+    "###.._..##########",
+    "#######.._..######",
+  ]
+}

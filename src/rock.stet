@@ -1,18 +1,18 @@
 // The kinds of rock, and how a slice of one is laid out in grains.
 import math { pi, tau }
 import random { Rng }
-import ./optics { Grain, Mineral }
+import ./optics { Grain, Mineral, Stripe }
 import ./slice { Slice, Spot, height, width }
 
 // These are in the order that they're played. `grain_size` is in spots, and `turns` is how many a
 // crossing should take.
-pub table Rock | title: Str      | grain_size: Int | garnets: Size | turns: Size {
-  gneiss       | "Garnet gneiss" | 11              | 2             | 8
-  granite      | "Granite"       | 9               | 1             | 14
-  gabbro       | "Gabbro"        | 8               | 1             | 20
-  schist       | "Mica schist"   | 8               | 4             | 26
-  peridotite   | "Peridotite"    | 7               | 2             | 34
-  marble       | "Skarn marble"  | 6               | 3             | 42
+pub table Rock | title: Str      | grain_size: Int | garnets: Size | twins: Size | turns: Size {
+  gneiss       | "Garnet gneiss" | 11              | 2             | 1           | 8
+  granite      | "Granite"       | 9               | 1             | 3           | 14
+  gabbro       | "Gabbro"        | 8               | 1             | 4           | 20
+  schist       | "Mica schist"   | 8               | 4             | 1           | 26
+  peridotite   | "Peridotite"    | 7               | 2             | 1           | 34
+  marble       | "Skarn marble"  | 6               | 3             | 2           | 42
 }
 
 // The minerals that fill the space between the larger crystals. A common one is listed more often.
@@ -45,24 +45,34 @@ fn Nucleus.time_to_reach(self, x: F64, y: F64) -> F64 {
   (along / stretch).powi(2) + (across * stretch).powi(2)
 }
 
-// Returns a slice with glass down both sides. Every grain in it is dark at angle 0.
+// Returns a slice with glass down both sides. Every crystal in it has its extinction at 0.
 pub fn cut(rock: Rock, edit rng: Rng) -> Slice {
   var ground = Slice.bare()
   nuclei = scatter(rock, edit rng)
   grow_groundmass(edit ground, nuclei, edit rng)
-
-  var next_id = nuclei.size
-  for lane in rng.sample(List.filled_by(lane_count, lane => lane), rock.garnets) {
-    grain = Grain { id: next_id, mineral: :garnet, extinction: 0 }
-    next_id += 1
-    y = F64(rng.between(4, height - 5))
-    grow_garnet(edit ground, Nucleus { grain, x: lane_middle(lane), y, tilt: rng.float() * pi })
-  }
-
+  grow_large_crystals(edit ground, rock, nuclei.size, edit rng)
   ground
 }
 
-fn lane_middle(lane: Size) -> F64 { F64(width) / 2.0 + (F64(lane) - 1.5) * 17.0 }
+// A lane has at most one twin and one garnet, which are too far apart to touch.
+fn grow_large_crystals(edit ground: Slice, rock: Rock, first_id: Size, edit rng: Rng) {
+  lanes = List.filled_by(lane_count, lane => lane)
+  (twin_lanes, garnet_lanes) = (rng.sample(lanes, rock.twins), rng.sample(lanes, rock.garnets))
+  for lane in lanes {
+    x = F64(width) / 2.0 + (F64(lane) - 1.5) * 17.0
+    twin_row = rng.between(8, height - 9)
+    garnet_row = if twin_row < height / 2 { twin_row + 14 } else { twin_row - 14 }
+    if twin_lanes.has(lane) {
+      grain = Grain { id: first_id + 2 * lane, mineral: :plagioclase, extinction: 0 }
+      grow_twin(edit ground, Nucleus { grain, x, y: F64(twin_row), tilt: rng.float() * tau })
+    }
+
+    if garnet_lanes.has(lane) {
+      grain = Grain { id: first_id + 2 * lane + 1, mineral: :garnet, extinction: 0 }
+      grow_garnet(edit ground, Nucleus { grain, x, y: F64(garnet_row), tilt: rng.float() * pi })
+    }
+  }
+}
 
 // Puts one nucleus somewhere in each square of a grid, so that the grains are of about one size.
 fn scatter(rock: Rock, edit rng: Rng) -> List<Nucleus> {
@@ -111,5 +121,15 @@ fn grow_garnet(edit ground: Slice, nucleus: Nucleus) {
     })
 
     if is_inside { ground.lay(spot, nucleus.grain) }
+  }
+}
+
+// A twin is a slab with stripes across it. Each is two spots wide, so that no step can skip one.
+fn grow_twin(edit ground: Slice, nucleus: Nucleus) {
+  for spot in slice.all_spots() {
+    (along, across) = nucleus.measure(F64(spot.x), F64(spot.y))
+    from_middle = (along / 2.0).floor().to_int() else panic("a slice is small")
+    stripe = Stripe.of(from_middle + optics.stripe_count / 2) else continue
+    if across.abs() < 4.0 { ground.lay(spot, Grain { ..nucleus.grain, stripe }) }
   }
 }

@@ -11,11 +11,15 @@ test "a slice has glass down both sides, and solid rock between" (rock: Rock, se
   }
 }
 
-test "a slice has its rock's minerals and garnets" {
+test "a slice has its rock's minerals, garnets and twins" {
   rock = each(Rock.all)
   ground = cut_by_seed(rock, each(0..3))
   grains = Set.of(slice.all_spots().filter_map(spot => ground.grain_at(spot))).keys()
   expect grains.count(grain => grain.mineral == :garnet) == rock.garnets
-  expect grains.all(grain => grain.mineral == :garnet or groundmass(rock).has(grain.mineral))
-  expect Set.of(grains.map(grain => grain.id)).size == grains.size
+  expect grains.count(grain => grain.mineral == :plagioclase) == rock.twins * optics.stripe_count
+  expect grains.all(grain => {
+    grain.mineral is :garnet | :plagioclase or groundmass(rock).has(grain.mineral)
+  })
+
+  expect Set.of(grains.map(grain => (grain.id, grain.stripe))).size == grains.size
 }

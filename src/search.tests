@@ -61,3 +61,15 @@ type FewBands = List<(Mineral, Phase)> where it.size <= 6
 test "the search agrees with a plain model" (kinds: FewBands) {
   expect fewest_turns(bands(kinds)) == modeled_turns(kinds)
 }
+
+test "a twin is a stair: a few steps, a turn, and a few steps more" {
+  var stair = Slice.bare()
+  for spot in slice.all_spots() {
+    stripe = optics.Stripe.of(spot.x - 1) else continue
+    stair.lay(spot, Grain { id: 0, mineral: :plagioclase, extinction: 16, stripe })
+  }
+
+  way = way_across(stair, start) else panic("a stair can be climbed")
+  letters = way[..12].map(move => if move is :step(_) { "s" } else { "T" }).join("")
+  expect letters == "sssTssTssTss" and turn_count(way) == 3
+}
