@@ -1,5 +1,5 @@
 // A slice of rock on a glass slide, and the rules for moving on it.
-import ./optics { Angle, Grain }
+import ./optics { Angle, Grain, Phase }
 
 // Spots are square, and a terminal shows two of them in each character.
 pub const width = 78
@@ -51,6 +51,19 @@ pub fn Slice.grain_at(self, spot: Spot) -> Grain? { @ground[spot.index()] }
 
 pub fn Slice.lay(edit self, spot: Spot, grain: Grain) { @ground[spot.index()] = grain }
 
+// Returns the id of each crystal, once.
+pub fn Slice.crystal_ids(self) -> List<Size> {
+  Set.of(@ground.filter_map(grain => grain?.id)).keys()
+}
+
+pub fn Slice.set_extinction(edit self, id: Size, extinction: Phase) {
+  for index in 0..@ground.size {
+    if @ground[index] is some(grain) and grain.id == id {
+      @ground[index] = Grain { ..grain, extinction }
+    }
+  }
+}
+
 // Glass is dark at every angle.
 pub fn Slice.can_stand(self, pose: Pose) -> Bool {
   claim result == not (@grain_at(pose.spot) is some(grain) and grain.light(pose.angle) == :bright)
@@ -88,6 +101,17 @@ pub fn Slice.is_way_across(self, from: Pose, moves: [Move]) -> Bool {
   }
 
   pose.spot.is_across()
+}
+
+// Returns the spot after each of these moves, which all have to be allowed.
+pub fn Slice.spots_along(self, from: Pose, moves: [Move]) -> List<Spot> {
+  var pose = from, spots = List<Spot>()
+  for move in moves {
+    pose = @after(pose, move) else panic("the moves are allowed")
+    spots.push(pose.spot)
+  }
+
+  spots
 }
 
 pub table opposite(move: Move) -> Move {

@@ -1,0 +1,60 @@
+// Turns a slice of rock into a puzzle, by choosing the angle at which each crystal goes dark.
+import random { Rng }
+import ./optics
+import ./rock { Rock }
+import ./search
+import ./slice { Move, Slice, leads_across, start }
+
+// `solution` has the fewest turns.
+pub type Puzzle { pub readonly ground: Slice, pub readonly solution: List<Move> }
+  // Nobody is given a slice that can't be crossed.
+  claim @ground.can_stand(start) and leads_across(@ground, start, @solution)
+
+// Returns none if there's no way across. The search's answer is walked by the game's own rules, so
+// the search doesn't have to be trusted.
+pub fn Puzzle.of(take ground: Slice) -> Puzzle? {
+  claim if result is some(puzzle) { puzzle.ground == ground }
+
+  if not ground.can_stand(start) { return none }
+  solution = try search.way_across(ground, start)
+  if not ground.is_way_across(start, solution) { panic("the search makes only allowed moves") }
+  Puzzle { ground, solution }
+}
+
+pub fn Puzzle.fewest_turns(self) -> Size { search.turn_count(@solution) }
+
+// How many times each crystal is offered a new angle.
+const rounds = 10
+
+// At first all of the crystals go dark together, which makes the slice easy to cross. They're then
+// given random angles one by one, and a change is kept only if the puzzle is no worse for it.
+pub fn generate(kind: Rock, edit rng: Rng) -> Puzzle {
+  var best = easy_puzzle(kind, edit rng), ids = best.ground.crystal_ids()
+  for _ in 0..rounds {
+    rng.shuffle(edit ids)
+    for id in ids {
+      var ground = best.ground
+      ground.set_extinction(id, rng.below(optics.quarter_turn))
+      candidate = Puzzle.of(ground) else continue
+      if merit(candidate, kind) >= merit(best, kind) { best = candidate }
+    }
+  }
+
+  best
+}
+
+// Only twins that happen to line up from top to bottom could bar the way.
+fn easy_puzzle(kind: Rock, edit rng: Rng) -> Puzzle {
+  loop {
+    if Puzzle.of(rock.cut(kind, edit rng)) is some(puzzle) { return puzzle }
+  }
+}
+
+// A good puzzle takes as many turns as its rock calls for, and leads up a twin and over a garnet.
+fn merit(puzzle: Puzzle, kind: Rock) -> Int {
+  spots = puzzle.ground.spots_along(start, puzzle.solution)
+  grains = Set.of(spots.filter_map(spot => puzzle.ground.grain_at(spot)))
+  stripes = min(grains.count(grain => grain.mineral == :plagioclase), optics.stripe_count)
+  rest = if grains.any(grain => grain.mineral == :garnet) { 3 } else { 0 }
+  stripes + rest - (puzzle.fewest_turns() - kind.turns).abs()
+}
