@@ -1,0 +1,69 @@
+// One attempt to cross a slice. Only this module can move the mote or turn the stage.
+import ./optics { Grain }
+import ./puzzle { Puzzle }
+import ./slice { Move, Pose, Slice, leads_across }
+
+pub type Crossing {
+  pub readonly ground: Slice,
+  pub readonly fewest_turns: Size,
+  pub readonly pose: Pose = slice.start,
+  pub readonly turns: Int = 0,
+
+  // Take back every move so far, and then follow the puzzle's solution.
+  way_on: ProofOnly<List<Move>>,
+}
+  // The mote never stands on a bright grain.
+  claim @ground.can_stand(@pose)
+
+  // Whatever the player has done, there's still a way across.
+  claim leads_across(@ground, @pose, @way_on)
+
+pub fn Crossing.new(puzzle: Puzzle) -> Crossing {
+  claim result.ground == puzzle.ground and result.pose == slice.start and result.turns == 0
+
+  Crossing {
+    ground: puzzle.ground,
+    fewest_turns: puzzle.fewest_turns(),
+    way_on: proof_only(puzzle.solution),
+  }
+}
+
+pub fn Crossing.underfoot(self) -> Grain? { @ground.grain_at(@pose.spot) }
+
+pub fn Crossing.is_across(self) -> Bool { @pose.spot.is_across() }
+
+// Returns false if the move is refused.
+pub fn Crossing.attempt(edit self, move: Move) -> Bool {
+  claim @ground == old @ground
+  claim if not result { @pose == old @pose and @turns == old @turns }
+
+  // A turn is refused just when it would make the grain underfoot bright.
+  claim if move is :turn(spin) {
+    angle = (old @pose.angle + spin.notches + 72) % 72
+    would_shine = @ground.grain_at(old @pose.spot) is some(grain) and grain.light(angle) == :bright
+    result != would_shine
+      and (would_shine
+        or @pose == Pose { spot: old @pose.spot, angle } and @turns == old @turns + 1)
+  }
+
+  // A step is refused just when it leads off the slide or onto a bright grain.
+  claim if move is :step(direction) {
+    x = old @pose.spot.x + direction.dx
+    y = old @pose.spot.y + direction.dy
+    is_open = 0 <= x < slice.width
+      and 0 <= y < slice.height
+      and not (@ground.grain_at(slice.Spot { x, y }) is some(grain)
+        and grain.light(old @pose.angle) == :bright)
+    result == is_open
+      and @pose.angle == old @pose.angle
+      and @turns == old @turns
+      and (not is_open or @pose.spot.x == x and @pose.spot.y == y)
+  }
+
+  next = @ground.after(@pose, move) else return false
+  proof slice.a_move_can_be_taken_back(@ground, @pose, move)
+  @way_on = proof_only([slice.opposite(move)] + @way_on)
+  @pose = next
+  if move is :turn(_) { @turns += 1 }
+  true
+}

@@ -1,0 +1,26 @@
+import ./samples { bands }
+import ./search
+
+fn three_bands() -> Puzzle {
+  Puzzle.of(bands([(:olivine, 3), (:calcite, 6), (:quartz, 10)])) else panic("it can be crossed")
+}
+
+test "the solution gets across in the fewest turns" {
+  var crossing = Crossing.new(three_bands())
+  for move in three_bands().solution { expect not crossing.is_across() and crossing.attempt(move) }
+  expect crossing.is_across() and crossing.turns == 7 and crossing.fewest_turns == 7
+}
+
+test "a refused turn isn't counted" {
+  var crossing = Crossing.new(three_bands())
+  expect crossing.attempt(:turn(:clockwise)) and crossing.attempt(:step(:right))
+  expect not crossing.attempt(:turn(:counterclockwise))
+  expect crossing.turns == 1 and crossing.pose.angle == 1
+}
+
+test "after any moves, the search still finds a way across" (head_start: u8, moves: List<Move>) {
+  puzzle = three_bands()
+  var crossing = Crossing.new(puzzle)
+  for move in puzzle.solution.first_items(head_start % 16) + moves { _ = crossing.attempt(move) }
+  expect search.way_across(crossing.ground, crossing.pose) is not none
+}
