@@ -1,0 +1,30 @@
+fn drawn(size: (Int, Int), spot: Spot) -> List<Text> {
+  var frame = Frame.new(size)
+  ground = Slice.bare()
+  draw(edit frame, Scene { ground, pose: Pose { spot, angle: 0 }, is_mote_lit: true })
+  frame.text().lines().map(line => "{line}")
+}
+
+test "the slice is as large as the frame has room for" {
+  expect best_zoom(80, 20) == 1 and best_zoom(158, 38) == 2 and best_zoom(157, 90) == 1
+  expect best_zoom(0, 0) == 1 and full_size(2) == (158, 38)
+}
+
+test "the border points at the mote" {
+  lines = drawn((80, 20), Spot { x: 3, y: 5 })
+  expect lines[3] == ">{"▀".repeat(78)}»" and lines[19].starts_with("╰───^─")
+}
+
+test "a small frame scrolls to keep the mote in view" (spot: Spot) {
+  lines = drawn((20, 8), spot)
+  expect lines[1..7].any(line => line.starts_with(">"))
+  expect lines[7].starts_with("╰") and lines[7].contains("^") and lines[7].ends_with("╯")
+  expect lines[1..7].all(line => line.count("▀") == 18)
+}
+
+test "a spot is the upper or the lower half of a character" {
+  ground = Slice.bare()
+  scene = Scene { ground, pose: slice.start, is_mote_lit: true }
+  (_, style) = cell(scene, slice.start.spot, Spot { x: 0, y: 19 })
+  expect style == Style { color: :rgb(255, 255, 255), background: :rgb(12, 18, 38) }
+}
