@@ -1,5 +1,7 @@
 // Small slices for tests.
+import ./app { App }
 import ./optics { Grain, Mineral, Phase }
+import ./puzzle { Puzzle }
 import ./slice { Slice, Spot }
 
 // Each grain is a band from top to bottom, two spots wide. The first begins at column 1, next to
@@ -15,4 +17,8 @@ pub fn bands(kinds: [(Mineral, Phase)]) -> Slice {
   }
 
   banded
+}
+
+pub fn game_on(kinds: [(Mineral, Phase)]) -> App {
+  App.with_puzzle(7, 1, Puzzle.of(bands(kinds)) else panic("the bands can be crossed"))
 }
