@@ -1,18 +1,31 @@
 // The state of a game, and what the player can do to it. This knows nothing about the screen.
 import random
 import ./crossing { Crossing }
+import ./notebook { Notebook }
+import ./optics { Mineral }
 import ./puzzle { Puzzle }
 import ./rock { Rock }
 import ./slice { Direction, Spin }
 
 // What the last key did, if that needs saying.
-pub type Notice = welcome | quiet | too_bright | edge_of_slide | turn_refused
+pub type Notice =
+  | welcome
+  | quiet
+  | too_bright
+  | edge_of_slide
+  | turn_refused
+  | sketched
+  | recognized(Mineral)
+
+pub type Page = notebook
 
 pub type App {
   pub readonly seed: Int,
   pub readonly slice_number: Int,
   pub readonly crossing: Crossing,
   pub readonly notice: Notice = :welcome,
+  pub readonly notebook: Notebook = Notebook.new(),
+  pub open_page: Page? = none,
   puzzle: Puzzle,
 }
 
@@ -37,7 +50,7 @@ pub fn App.rock(self) -> Rock { rock_of(@slice_number) }
 pub fn App.step(edit self, direction: Direction) {
   if @crossing.is_across() { return }
   @notice = if @crossing.attempt(:step(direction)) {
-    :quiet
+    @study()
   } else if @crossing.pose.spot.neighbor(direction) is none {
     :edge_of_slide
   } else {
@@ -47,7 +60,16 @@ pub fn App.step(edit self, direction: Direction) {
 
 pub fn App.turn(edit self, spin: Spin) {
   if @crossing.is_across() { return }
-  @notice = if @crossing.attempt(:turn(spin)) { :quiet } else { :turn_refused }
+  @notice = if @crossing.attempt(:turn(spin)) { @study() } else { :turn_refused }
+}
+
+// Enters the grain underfoot in the notebook, and returns what there is to say about that.
+fn App.study(edit self) -> Notice {
+  grain = @crossing.underfoot() else return :quiet
+  was_known = @notebook.recognizes(grain.mineral)
+  is_new = @notebook.observe(@slice_number, grain, @crossing.pose.angle)
+  if was_known or not is_new { return :quiet }
+  if @notebook.recognizes(grain.mineral) { :recognized(grain.mineral) } else { :sketched }
 }
 
 pub fn App.restart(edit self) {

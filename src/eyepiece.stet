@@ -56,8 +56,10 @@ fn dot_color(scene: Scene, spot: Spot) -> Color {
     picture.spot_color(scene.ground, spot, scene.pose.angle)
   }
 
-  :rgb(u8(color.red), u8(color.green), u8(color.blue))
+  terminal_color(color)
 }
+
+pub fn terminal_color(color: Rgb) -> Color { :rgb(u8(color.red), u8(color.green), u8(color.blue)) }
 
 // Like cross hairs, the marks on the border point at the mote.
 fn draw_border(edit frame: Frame, mote_column: Int, mote_row: Int) {

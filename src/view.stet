@@ -1,9 +1,10 @@
 // What the screen shows, and what each key does.
 import extra/term_ui as ui
 import extra/tui { Key, Style }
-import ./app { App }
+import ./app { App, Notice }
 import ./eyepiece { Scene }
 import ./optics
+import ./pages
 import ./slice { Direction }
 
 const blink = 400ms
@@ -25,11 +26,28 @@ pub fn show(edit game: App) {
     ui.column(padding: margins, () => {
       microscope(game, shown_rows)
       notice_line(game)
-      ui.label(" arrows walk · z x turn · r restart · q quit", style: Style { dim: true })
+      ui.label(" arrows walk · z x turn · n notebook · r restart · q quit", style: Style {
+        dim: true,
+      })
     })
   })
 
   handle_keys(edit game)
+  if game.open_page is :notebook { notebook_page(edit game) }
+}
+
+fn notebook_page(edit game: App) {
+  title = "Notebook: {game.notebook.recognized_count()} of {optics.Mineral.all.size} minerals"
+  ui.dialog("notebook", title, width: :fixed(80), () => {
+    pages.notebook_entries(game.notebook)
+    if ui.is_pressed(:escape, help: "close")
+        or ui.is_pressed(:char('n'))
+        or ui.is_pressed(:char('q')) {
+      game.open_page = none
+    }
+
+    ui.key_help()
+  })
 }
 
 fn handle_keys(edit game: App) {
@@ -40,6 +58,7 @@ fn handle_keys(edit game: App) {
   if ui.is_pressed(:char('z')) { game.turn(:counterclockwise) }
   if ui.is_pressed(:char('x')) { game.turn(:clockwise) }
   if ui.is_pressed(:enter) { game.next_slice() }
+  if ui.is_pressed(:char('n')) { game.open_page = :notebook }
   if ui.is_pressed(:char('r')) { game.restart() }
   if ui.is_pressed(:char('q')) { ui.quit() }
 }
@@ -63,10 +82,13 @@ fn notice_line(game: App) {
     return ui.label(" {result_text(game)}", style: Style { color: :green, bold: true })
   }
 
-  is_refusal = game.notice is :too_bright | :edge_of_slide | :turn_refused
-  ui.label(" {notice_text(game)}", style: Style {
-    color: if is_refusal { :yellow } else { :usual },
-  })
+  ui.label(" {notice_text(game)}", style: Style { color: notice_color(game.notice) })
+}
+
+table notice_color(notice: Notice) -> tui.Color {
+  :welcome or :quiet                             => :usual
+  :too_bright or :edge_of_slide or :turn_refused => :yellow
+  :sketched or :recognized(_)                    => :cyan
 }
 
 fn notice_text(game: App) -> Text {
@@ -76,6 +98,8 @@ fn notice_text(game: App) -> Text {
     :too_bright => "Too bright to stand on. Turn the stage, or find another way."
     :edge_of_slide => "That's the edge of the slide."
     :turn_refused => "The stage won't turn further: your own grain would be too bright."
+    :sketched => "You sketch this dark grain in your notebook. One more like it will name it."
+    :recognized(mineral) => "You recognize {mineral}! Press n to read your notes."
   }
 }
 

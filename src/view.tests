@@ -1,4 +1,5 @@
 // A Session runs the view with no terminal.
+import ./notebook
 import ./samples { game_on }
 
 const right = "\x1b[C"
@@ -59,4 +60,34 @@ test "any keys can be pressed on a screen of any size" (columns: u8, rows: u8, c
     session.send_event(events[choice % events.size])
     expect render(edit session, edit game) succeeds
   }
+}
+
+test "the notebook has a sketch after one dark grain, and a name after two" {
+  var game = game_on([(:olivine, 0), (:olivine, 1)])
+  expect play(edit game, "l").contains("You sketch this dark grain")
+  sketch = play(edit game, "n")
+  expect sketch.contains("0 of 9")
+    and sketch.contains("A sketch")
+    and not sketch.contains("olivine")
+  expect play(edit game, "nllx").contains("You recognize olivine!")
+  page = play(edit game, "n")
+  expect page.contains("1 of 9") and page.contains("olivine, safe for 10° on each side of dark")
+  expect page.count("Not yet found") == 8
+}
+
+test "every note fits the page" {
+  mineral = each(optics.Mineral.all)
+  var game = game_on([(mineral, 0), (mineral, 0)])
+  expect play(edit game, "llln").contains(notebook.field_note(mineral))
+}
+
+test "the mote stays put while the notebook is open" {
+  expect screen_after("nxl\x1b") == screen_after("")
+}
+
+test "the notebook outlasts a restart and the next slice" {
+  var game = game_on([(:garnet, 0), (:garnet, 0)])
+  expect play(edit game, "lllrn").contains("garnet, always safe")
+  expect play(edit game, "n{"l".repeat(77)}\rn").contains("garnet, always safe")
+  expect game.slice_number == 2
 }

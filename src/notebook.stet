@@ -1,0 +1,54 @@
+// The player's record of the minerals. A grain is studied by standing on it while it's fully dark.
+import ./optics { Angle, Grain, Mineral }
+
+pub const grains_to_recognize = 2
+
+// One crystal of one slice. All the stripes of a twin are the same specimen.
+pub data Specimen { slice_number: Int, id: Size, mineral: Mineral }
+
+pub type Notebook { pub readonly specimens: List<Specimen> = [] }
+  // No crystal is counted twice.
+  claim every specimen in @specimens { @specimens.count(other => other == specimen) == 1 }
+
+pub fn Notebook.new() -> Notebook { Notebook {} }
+
+pub fn Notebook.grains_studied(self, mineral: Mineral) -> Size {
+  @specimens.count(specimen => specimen.mineral == mineral)
+}
+
+pub fn Notebook.recognizes(self, mineral: Mineral) -> Bool {
+  @grains_studied(mineral) >= grains_to_recognize
+}
+
+pub fn Notebook.recognized_count(self) -> Size {
+  Mineral.all.count(mineral => @recognizes(mineral))
+}
+
+// Call this with the grain underfoot. Returns whether it's a new entry.
+pub fn Notebook.observe(edit self, slice_number: Int, grain: Grain, angle: Angle) -> Bool {
+  spec seen = Specimen { slice_number, id: grain.id, mineral: grain.mineral }
+  claim result == (grain.light(angle) == :dark and not (old @specimens).has(seen))
+  claim @specimens == if result { old @specimens + [seen] } else { old @specimens }
+
+  // Nothing that has been learned is forgotten.
+  claim every mineral: Mineral {
+    if (old self).recognizes(mineral) { @recognizes(mineral) }
+  }
+
+  specimen = Specimen { slice_number, id: grain.id, mineral: grain.mineral }
+  if grain.light(angle) != :dark or @specimens.has(specimen) { return false }
+  @specimens.push(specimen)
+  true
+}
+
+pub table field_note(mineral: Mineral) -> Str {
+  :quartz      => "Clear white or gray, with no lines. Slow to brighten, so it's kind."
+  :plagioclase => "A striped twin, and a stair: walk two stripes, turn a notch, repeat."
+  :garnet      => "Round and wine dark at every angle. Rest here, and turn as you like."
+  :biotite     => "Brown mica, in long flakes that are ruled like a page."
+  :hornblende  => "Green blades, crossed by slanting cracks."
+  :augite      => "Blocks of yellow and orange, with cracks that meet squarely."
+  :olivine     => "Loud pink, blue or violet, and peppered with flecks."
+  :muscovite   => "Ruled mica in candy colors. It flares up within two notches."
+  :calcite     => "Pearly pastels with slanting lines. Dark only for a moment."
+}
