@@ -25,6 +25,7 @@ pub type App {
   pub readonly crossing: Crossing,
   pub readonly notice: Notice = :welcome,
   pub readonly notebook: Notebook = Notebook.new(),
+  pub readonly facing: Direction = :right,
   pub open_page: Page? = none,
   puzzle: Puzzle,
 }
@@ -49,6 +50,7 @@ pub fn App.rock(self) -> Rock { rock_of(@slice_number) }
 
 pub fn App.step(edit self, direction: Direction) {
   if @crossing.is_across() { return }
+  @facing = direction
   @notice = if @crossing.attempt(:step(direction)) {
     @study()
   } else if @crossing.pose.spot.neighbor(direction) is none {
@@ -74,6 +76,7 @@ fn App.study(edit self) -> Notice {
 
 pub fn App.restart(edit self) {
   @crossing = Crossing.new(@puzzle)
+  @facing = :right
   @notice = :welcome
 }
 

@@ -51,6 +51,13 @@ pub fn Slice.grain_at(self, spot: Spot) -> Grain? { @ground[spot.index()] }
 
 pub fn Slice.lay(edit self, spot: Spot, grain: Grain) { @ground[spot.index()] = grain }
 
+// Returns the first spot in this direction that's on another grain or stripe, or on glass.
+pub fn Slice.next_border(self, from: Spot, direction: Direction) -> Spot? {
+  var spot = from
+  while @grain_at(spot) == @grain_at(from) { spot = try spot.neighbor(direction) }
+  spot
+}
+
 // Returns the id of each crystal, once.
 pub fn Slice.crystal_ids(self) -> List<Size> {
   Set.of(@ground.filter_map(grain => grain?.id)).keys()

@@ -3,12 +3,13 @@ import extra/term_ui as ui
 import extra/tui { Key, Style }
 import ./app { App, Notice }
 import ./eyepiece { Scene }
+import ./gauge
 import ./optics
 import ./pages
 import ./slice { Direction }
 
 const blink = 400ms
-const rows_below_slice = 2
+const rows_below_slice = 4
 
 const walking_keys: [(Direction, Key, Char); 4] = [
   (:left, :left, 'h'),
@@ -25,6 +26,7 @@ pub fn show(edit game: App) {
     margins = (max(columns - width, 0) / 2, max(rows - rows_below_slice - height, 0) / 2)
     ui.column(padding: margins, () => {
       microscope(game, shown_rows)
+      gauges(game)
       notice_line(game)
       ui.label(" arrows walk · z x turn · n notebook · r restart · q quit", style: Style {
         dim: true,
@@ -75,6 +77,20 @@ fn microscope(game: App, rows: Size) {
     frame.put(2, 0, title, Style { bold: true })
     frame.put(frame.columns - 2 - score.char_count(), 0, score, Style {})
   })
+}
+
+fn gauges(game: App) {
+  crossing = game.crossing
+  book = game.notebook
+  angle = crossing.pose.angle
+  ui.styled_text(gauge.runs("Underfoot", crossing.underfoot(), angle, book), wraps: false)
+
+  title = "Next {game.facing}"
+  if crossing.ground.next_border(crossing.pose.spot, game.facing) is some(spot) {
+    ui.styled_text(gauge.runs(title, crossing.ground.grain_at(spot), angle, book), wraps: false)
+  } else {
+    ui.label(" {title.pad_end(11)}the edge of the slide", style: Style { dim: true })
+  }
 }
 
 fn notice_line(game: App) {

@@ -34,7 +34,7 @@ test "arrows and letters walk, and z and x turn" {
 
 test "a refusal says why" {
   expect screen_after("l").contains("Too bright to stand on")
-  expect screen_after("h").contains("edge of the slide")
+  expect screen_after("h").contains("That's the edge of the slide")
   expect screen_after("xlz").contains("your own grain would be too bright")
 }
 
@@ -90,4 +90,15 @@ test "the notebook outlasts a restart and the next slice" {
   expect play(edit game, "lllrn").contains("garnet, always safe")
   expect play(edit game, "n{"l".repeat(77)}\rn").contains("garnet, always safe")
   expect game.slice_number == 2
+}
+
+test "the gauges show the grain underfoot, and the next one in the way that the mote faces" {
+  var game = game_on([(:garnet, 0), (:garnet, 0), (:olivine, 9)])
+  first = play(edit game, "")
+  expect first.contains("Underfoot  glass") and first.contains("Next right unknown")
+  expect play(edit game, "l").contains("Underfoot  unknown")
+  known = play(edit game, "ll")
+  expect known.contains("Underfoot  garnet") and known.contains("Next right unknown")
+  expect play(edit game, "lh").contains("Next left  garnet")
+  expect play(edit game, "k").contains("Next up    the edge of the slide")
 }
