@@ -1,6 +1,7 @@
 // The state of a game, and what the player can do to it. This knows nothing about the screen.
 import random
 import ./crossing { Crossing }
+import ./hint { Hint }
 import ./notebook { Notebook }
 import ./optics { Mineral }
 import ./puzzle { Puzzle }
@@ -26,6 +27,8 @@ pub type App {
   pub readonly notice: Notice = :welcome,
   pub readonly notebook: Notebook = Notebook.new(),
   pub readonly facing: Direction = :right,
+  pub readonly hint: Hint? = none,
+  pub readonly hints_taken: Int = 0,
   pub open_page: Page? = none,
   puzzle: Puzzle,
 }
@@ -62,7 +65,21 @@ pub fn App.step(edit self, direction: Direction) {
 
 pub fn App.turn(edit self, spin: Spin) {
   if @crossing.is_across() { return }
-  @notice = if @crossing.attempt(:turn(spin)) { @study() } else { :turn_refused }
+  if not @crossing.attempt(:turn(spin)) {
+    @notice = :turn_refused
+    return
+  }
+
+  // The trail may not be dark at the new angle.
+  @hint = none
+  @notice = @study()
+}
+
+pub fn App.take_hint(edit self) {
+  if @crossing.is_across() { return }
+  @hint = hint.next_leg(@crossing)
+  @hints_taken += 1
+  @notice = :quiet
 }
 
 // Enters the grain underfoot in the notebook, and returns what there is to say about that.
@@ -77,6 +94,7 @@ fn App.study(edit self) -> Notice {
 pub fn App.restart(edit self) {
   @crossing = Crossing.new(@puzzle)
   @facing = :right
+  (@hint, @hints_taken) = (none, 0)
   @notice = :welcome
 }
 

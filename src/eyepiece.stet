@@ -9,8 +9,9 @@ const pointer = Style { color: :yellow, bold: true }
 // The mote blinks between these, so that it stands out beside a grain of any color.
 const mote_lit = Rgb { red: 255, green: 255, blue: 255 }
 const mote_unlit = Rgb { red: 255, green: 60, blue: 30 }
+const trail_color = Rgb { red: 20, green: 255, blue: 60 }
 
-pub data Scene { ground: read Slice, pose: Pose, is_mote_lit: Bool }
+pub data Scene { ground: read Slice, pose: Pose, is_mote_lit: Bool, trail: List<Spot> = [] }
 
 // Returns the columns and rows that the whole slice takes with its border, if each spot is `zoom`
 // dots across.
@@ -52,6 +53,8 @@ fn cell(scene: Scene, upper: Spot, lower: Spot) -> (Str, Style) {
 fn dot_color(scene: Scene, spot: Spot) -> Color {
   color = if spot == scene.pose.spot {
     if scene.is_mote_lit { mote_lit } else { mote_unlit }
+  } else if scene.trail.has(spot) {
+    trail_color
   } else {
     picture.spot_color(scene.ground, spot, scene.pose.angle)
   }

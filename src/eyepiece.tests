@@ -28,3 +28,10 @@ test "a spot is the upper or the lower half of a character" {
   (_, style) = cell(scene, slice.start.spot, Spot { x: 0, y: 19 })
   expect style == Style { color: :rgb(255, 255, 255), background: :rgb(12, 18, 38) }
 }
+
+test "a trail is drawn over the ground" {
+  ground = Slice.bare()
+  ahead = Spot { x: 1, y: 18 }
+  scene = Scene { ground, pose: slice.start, is_mote_lit: true, trail: [ahead] }
+  expect dot_color(scene, ahead) == :rgb(20, 255, 60)
+}

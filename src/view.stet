@@ -4,6 +4,7 @@ import extra/tui { Key, Style }
 import ./app { App, Notice }
 import ./eyepiece { Scene }
 import ./gauge
+import ./hint { Hint }
 import ./optics
 import ./pages
 import ./slice { Direction }
@@ -28,7 +29,7 @@ pub fn show(edit game: App) {
       microscope(game, shown_rows)
       gauges(game)
       notice_line(game)
-      ui.label(" arrows walk · z x turn · n notebook · r restart · q quit", style: Style {
+      ui.label(" arrows walk · z x turn · n notebook · t hint · r restart · q quit", style: Style {
         dim: true,
       })
     })
@@ -61,6 +62,7 @@ fn handle_keys(edit game: App) {
   if ui.is_pressed(:char('x')) { game.turn(:clockwise) }
   if ui.is_pressed(:enter) { game.next_slice() }
   if ui.is_pressed(:char('n')) { game.open_page = :notebook }
+  if ui.is_pressed(:char('t')) { game.take_hint() }
   if ui.is_pressed(:char('r')) { game.restart() }
   if ui.is_pressed(:char('q')) { ui.quit() }
 }
@@ -72,8 +74,15 @@ fn microscope(game: App, rows: Size) {
   crossing = game.crossing
   title = " Slice {game.slice_number}: {game.rock().title} "
   score = " stage {crossing.pose.angle * optics.notch_degrees}° · turns {crossing.turns} · par {crossing.fewest_turns} "
+  trail = game.hint?.trail else []
   ui.canvas(height: :fixed(rows), (edit frame) => {
-    eyepiece.draw(edit frame, Scene { ground: crossing.ground, pose: crossing.pose, is_mote_lit })
+    eyepiece.draw(edit frame, Scene {
+      ground: crossing.ground,
+      pose: crossing.pose,
+      is_mote_lit,
+      trail,
+    })
+
     frame.put(2, 0, title, Style { bold: true })
     frame.put(frame.columns - 2 - score.char_count(), 0, score, Style {})
   })
@@ -110,7 +119,7 @@ table notice_color(notice: Notice) -> tui.Color {
 fn notice_text(game: App) -> Text {
   match game.notice {
     :welcome => "You're the blinking mote. Reach the right edge, on dark and dim grains only."
-    :quiet => ""
+    :quiet => if game.hint is some(leg) { hint_text(leg) } else { "" }
     :too_bright => "Too bright to stand on. Turn the stage, or find another way."
     :edge_of_slide => "That's the edge of the slide."
     :turn_refused => "The stage won't turn further: your own grain would be too bright."
@@ -119,9 +128,26 @@ fn notice_text(game: App) -> Text {
   }
 }
 
+fn hint_text(leg: Hint) -> Text {
+  turns = leg.turns else return "Follow the green trail all the way across."
+  key = if turns.spin == :clockwise { "x" } else { "z" }
+  presses = "press {key} {turns.count.with_noun("time", "times")}"
+  if leg.trail.is_empty() {
+    "From here, {presses}."
+  } else {
+    "Follow the green trail, and at its end {presses}."
+  }
+}
+
 fn result_text(game: App) -> Text {
   turns = game.crossing.turns.with_noun("turn", "turns")
   extra = game.crossing.turns - game.crossing.fewest_turns
   verdict = if extra == 0 { "the fewest possible" } else { "{extra} over par" }
-  "Across in {turns}, {verdict}! Enter for the next slice."
+  help = if game.hints_taken == 0 {
+    ""
+  } else {
+    ", with {game.hints_taken.with_noun("hint", "hints")}"
+  }
+
+  "Across in {turns}, {verdict}{help}! Enter for the next slice."
 }

@@ -102,3 +102,14 @@ test "the gauges show the grain underfoot, and the next one in the way that the 
   expect play(edit game, "lh").contains("Next left  garnet")
   expect play(edit game, "k").contains("Next up    the edge of the slide")
 }
+
+test "a hint stays until the stage turns, and is counted" {
+  var game = game_on([(:olivine, 0), (:olivine, 14)])
+  expect play(edit game, "tl").contains("You sketch")
+  expect play(edit game, "l").contains("Follow the green trail, and at its end press z 2 times.")
+  expect play(edit game, "t").contains("From here, press z 2 times.")
+  expect not play(edit game, "z").contains("press z") and game.hint is none
+  expect play(edit game, "zt").contains("Follow the green trail all the way across.")
+  expect play(edit game, "{"l".repeat(75)}t").contains("the fewest possible, with 3 hints!")
+  expect play(edit game, "r").contains("turns 0") and game.hint is none and game.hints_taken == 0
+}

@@ -1,0 +1,23 @@
+import random
+import ./puzzle
+import ./rock { Rock }
+import ./slice { Direction }
+
+fn follow(edit crossing: Crossing, leg: Hint) {
+  for spot in leg.trail {
+    direction = Direction.all.first_where(each_way => crossing.pose.spot.neighbor(each_way) == spot)
+      else panic("the trail has a gap")
+    expect crossing.attempt(:step(direction))
+  }
+
+  turns = leg.turns else return
+  for _ in 0..turns.count { expect crossing.attempt(:turn(turns.spin)) }
+}
+
+test "following the hints crosses each rock at par" {
+  set_time_limit(120s)
+  var rng = random.new(2)
+  var crossing = Crossing.new(puzzle.generate(each(Rock.all), edit rng))
+  while not crossing.is_across() { follow(edit crossing, next_leg(crossing)) }
+  expect crossing.turns == crossing.fewest_turns
+}
