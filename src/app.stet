@@ -63,6 +63,16 @@ pub fn App.step(edit self, direction: Direction) {
   }
 }
 
+// Walks until the mote is on another grain, or is stopped.
+pub fn App.dash(edit self, direction: Direction) {
+  first = @crossing.underfoot()
+  loop {
+    before = @crossing.pose
+    @step(direction)
+    if @crossing.pose == before or @crossing.underfoot() != first { return }
+  }
+}
+
 pub fn App.turn(edit self, spin: Spin) {
   if @crossing.is_across() { return }
   if not @crossing.attempt(:turn(spin)) {

@@ -12,11 +12,11 @@ import ./slice { Direction }
 const blink = 400ms
 const rows_below_slice = 4
 
-const walking_keys: [(Direction, Key, Char); 4] = [
-  (:left, :left, 'h'),
-  (:down, :down, 'j'),
-  (:up, :up, 'k'),
-  (:right, :right, 'l'),
+const walking_keys: [(Direction, Key, Char, Char); 4] = [
+  (:left, :left, 'h', 'H'),
+  (:down, :down, 'j', 'J'),
+  (:up, :up, 'k', 'K'),
+  (:right, :right, 'l', 'L'),
 ]
 
 // This runs again after every key or timer, so the state may only change inside a handler.
@@ -54,12 +54,14 @@ fn notebook_page(edit game: App) {
 }
 
 fn handle_keys(edit game: App) {
-  for (direction, arrow, letter) in walking_keys {
+  for (direction, arrow, letter, capital) in walking_keys {
     if ui.is_pressed(arrow) or ui.is_pressed(:char(letter)) { game.step(direction) }
+    if ui.is_pressed(arrow, mods: :shift) or ui.is_pressed(:char(capital)) { game.dash(direction) }
   }
 
-  if ui.is_pressed(:char('z')) { game.turn(:counterclockwise) }
-  if ui.is_pressed(:char('x')) { game.turn(:clockwise) }
+  // Shift may still be held from a dash.
+  if ui.is_pressed(:char('z')) or ui.is_pressed(:char('Z')) { game.turn(:counterclockwise) }
+  if ui.is_pressed(:char('x')) or ui.is_pressed(:char('X')) { game.turn(:clockwise) }
   if ui.is_pressed(:enter) { game.next_slice() }
   if ui.is_pressed(:char('n')) { game.open_page = :notebook }
   if ui.is_pressed(:char('t')) { game.take_hint() }

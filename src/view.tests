@@ -113,3 +113,12 @@ test "a hint stays until the stage turns, and is counted" {
   expect play(edit game, "{"l".repeat(75)}t").contains("the fewest possible, with 3 hints!")
   expect play(edit game, "r").contains("turns 0") and game.hint is none and game.hints_taken == 0
 }
+
+test "Shift dashes onto the next grain, or up to it if it's bright" {
+  var game = game_on([(:olivine, 0), (:olivine, 1), (:olivine, 4)])
+  expect play(edit game, "L\x1b[1;2C") succeeds
+  expect game.crossing.pose.spot.x == 3
+  expect play(edit game, "L").contains("Too bright") and game.crossing.pose.spot.x == 4
+  expect play(edit game, "K").contains("That's the edge") and game.crossing.pose.spot.y == 0
+  expect play(edit game, "XXXZLLL").contains("Across in 4 turns")
+}
