@@ -18,7 +18,7 @@ pub type Notice =
   | sketched
   | recognized(Mineral)
 
-pub type Page = notebook
+pub type Page = notebook | help
 
 pub type App {
   pub readonly seed: Int,

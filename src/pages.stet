@@ -8,6 +8,35 @@ import ./picture
 
 const muted = Style { dim: true }
 
+const keys: [(Str, Str); 6] = [
+  ("arrows, h j k l", "walk, or with Shift dash to the next grain"),
+  ("z  x", "turn the stage by 5°, one way or the other"),
+  ("n", "open the notebook"),
+  ("t", "show a trail for the next leg of the best way"),
+  ("r", "start this slice again"),
+  ("q", "quit"),
+]
+
+const paragraphs: [Str; 3] = [
+  "You're a mote on a slice of rock, between crossed polarizing filters. Cross it from left to right. You can stand only on grains that are dark or dim.",
+  "Each grain goes dark once in every quarter turn of the stage, at its own angle. Turn to open your neighbors, but the stage stops short of making your own grain bright. Round garnets are always dark, and striped twins are stairs. There's always a way across, and par is its fewest turns.",
+  "Stand on two grains of a mineral while they're fully dark, and you'll recognize it. The gauges then show how far to turn for any grain of it.",
+]
+
+pub fn help() {
+  for paragraph in paragraphs {
+    ui.text(paragraph)
+    ui.label("")
+  }
+
+  for (key, action) in keys {
+    ui.styled_text([
+      Run { text: key.pad_end(17), style: Style { bold: true } },
+      Run { text: action },
+    ])
+  }
+}
+
 pub fn notebook_entries(book: Notebook) {
   for mineral in Mineral.all {
     studied = book.grains_studied(mineral)

@@ -29,22 +29,31 @@ pub fn show(edit game: App) {
       microscope(game, shown_rows)
       gauges(game)
       notice_line(game)
-      ui.label(" arrows walk · z x turn · n notebook · t hint · r restart · q quit", style: Style {
-        dim: true,
-      })
+      ui.label(
+        " arrows walk · z x turn · n notebook · t hint · r restart · ? help · q quit",
+        style: Style { dim: true },
+      )
     })
   })
 
   handle_keys(edit game)
-  if game.open_page is :notebook { notebook_page(edit game) }
+  match game.open_page {
+    none => {}
+    some(:help) => page(edit game, "When the Crystals Go Dark", '?', () => pages.help())
+    some(:notebook) => {
+      book = game.notebook
+      title = "Notebook: {book.recognized_count()} of {optics.Mineral.all.size} minerals"
+      page(edit game, title, 'n', () => pages.notebook_entries(book))
+    }
+  }
 }
 
-fn notebook_page(edit game: App) {
-  title = "Notebook: {game.notebook.recognized_count()} of {optics.Mineral.all.size} minerals"
-  ui.dialog("notebook", title, width: :fixed(80), () => {
-    pages.notebook_entries(game.notebook)
+// `key` is the one that opened the page, which also closes it.
+fn page(edit game: App, title: Str, key: Char, contents: fn()) {
+  ui.dialog("page", title, width: :fixed(80), () => {
+    contents()
     if ui.is_pressed(:escape, help: "close")
-        or ui.is_pressed(:char('n'))
+        or ui.is_pressed(:char(key))
         or ui.is_pressed(:char('q')) {
       game.open_page = none
     }
@@ -64,6 +73,7 @@ fn handle_keys(edit game: App) {
   if ui.is_pressed(:char('x')) or ui.is_pressed(:char('X')) { game.turn(:clockwise) }
   if ui.is_pressed(:enter) { game.next_slice() }
   if ui.is_pressed(:char('n')) { game.open_page = :notebook }
+  if ui.is_pressed(:char('?')) { game.open_page = :help }
   if ui.is_pressed(:char('t')) { game.take_hint() }
   if ui.is_pressed(:char('r')) { game.restart() }
   if ui.is_pressed(:char('q')) { ui.quit() }

@@ -122,3 +122,9 @@ test "Shift dashes onto the next grain, or up to it if it's bright" {
   expect play(edit game, "K").contains("That's the edge") and game.crossing.pose.spot.y == 0
   expect play(edit game, "XXXZLLL").contains("Across in 4 turns")
 }
+
+test "the help fits the screen, and three keys close it" {
+  help = screen_after("?")
+  expect help.contains("You're a mote") and help.contains("escape close")
+  expect screen_after("?{each("?", "q", "\x1b")}") == screen_after("")
+}
