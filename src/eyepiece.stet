@@ -1,5 +1,6 @@
 // Draws the slice in a frame, with two dots to each character.
 import extra/tui { Color, Frame, Style }
+import ./optics { Grain }
 import ./picture { Rgb }
 import ./slice { Column, Pose, Row, Slice, Spot }
 
@@ -11,7 +12,17 @@ const mote_lit = Rgb { red: 255, green: 255, blue: 255 }
 const mote_unlit = Rgb { red: 255, green: 60, blue: 30 }
 const trail_color = Rgb { red: 20, green: 255, blue: 60 }
 
-pub data Scene { ground: read Slice, pose: Pose, is_mote_lit: Bool, trail: List<Spot> = [] }
+// With 16 colors or none, dim and bright shades would be rounded into each other. A stencil fills
+// in just the bright spots.
+pub type Look = shaded | stencil
+
+pub data Scene {
+  look: Look = :shaded,
+  ground: read Slice,
+  pose: Pose,
+  is_mote_lit: Bool,
+  trail: List<Spot> = [],
+}
 
 // Returns the columns and rows that the whole slice takes with its border, if each spot is `zoom`
 // dots across.
@@ -47,8 +58,39 @@ pub fn draw(edit frame: Frame, scene: Scene) {
 }
 
 fn cell(scene: Scene, upper: Spot, lower: Spot) -> (Str, Style) {
+  if scene.look == :stencil { return stencil_cell(scene, upper, lower) }
   ("▀", Style { color: dot_color(scene, upper), background: dot_color(scene, lower) })
 }
+
+// Neighboring grains can be told apart by these, even with no color.
+const hatchings: [Str; 3] = ["█", "▓", "▒"]
+
+fn stencil_cell(scene: Scene, upper: Spot, lower: Spot) -> (Str, Style) {
+  mote = Style { color: :white, background: :black, bold: true, reverse: scene.is_mote_lit }
+  if scene.pose.spot == upper { return ("°", mote) }
+  if scene.pose.spot == lower { return ("o", mote) }
+  if scene.trail.has(upper) or scene.trail.has(lower) { return ("*", on_black(:green)) }
+
+  match (bright_grain(scene, upper), bright_grain(scene, lower)) {
+    (some(grain), some(_)) => (hatchings[grain.id % 3], lit(grain))
+    (some(grain), none) => ("▀", lit(grain))
+    (none, some(grain)) => ("▄", lit(grain))
+    (none, none) =>
+      (if scene.ground.grain_at(upper)?.mineral == :garnet { "·" } else { " " }, on_black(:red))
+  }
+}
+
+fn bright_grain(scene: Scene, spot: Spot) -> Grain? {
+  if scene.ground.can_stand(Pose { ..scene.pose, spot }) {
+    none
+  } else {
+    scene.ground.grain_at(spot)
+  }
+}
+
+fn lit(grain: Grain) -> Style { on_black(terminal_color(picture.brightest_color(grain))) }
+
+fn on_black(color: Color) -> Style { Style { color, background: :black } }
 
 fn dot_color(scene: Scene, spot: Spot) -> Color {
   color = if spot == scene.pose.spot {

@@ -1,3 +1,5 @@
+import ./samples { bands }
+
 fn drawn(size: (Int, Int), spot: Spot) -> List<Text> {
   var frame = Frame.new(size)
   ground = Slice.bare()
@@ -34,4 +36,20 @@ test "a trail is drawn over the ground" {
   ahead = Spot { x: 1, y: 18 }
   scene = Scene { ground, pose: slice.start, is_mote_lit: true, trail: [ahead] }
   expect dot_color(scene, ahead) == :rgb(20, 255, 60)
+}
+
+test "a stencil fills in just what can't be stood on" {
+  var ground = bands([(:olivine, 9), (:olivine, 2), (:garnet, 0), (:quartz, 0), (:quartz, 4)])
+  ground.lay(Spot { x: 11, y: 18 }, Grain { id: 5, mineral: :calcite, extinction: 9 })
+  ground.lay(Spot { x: 12, y: 19 }, Grain { id: 5, mineral: :calcite, extinction: 9 })
+  var frame = Frame.new((80, 20))
+  draw(edit frame, Scene {
+    look: :stencil,
+    ground,
+    pose: slice.start,
+    is_mote_lit: true,
+    trail: [Spot { x: 13, y: 19 }],
+  })
+
+  expect frame.text().lines()[10].starts_with(">°██  ··  ▓▓▀▄* ")
 }

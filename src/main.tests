@@ -42,3 +42,11 @@ test "there's no slice 0" {
   Env.arguments = ["--slice", "0"]
   expect main() == 2 and Log.lines.any(line => line.contains("slices are numbered from 1"))
 }
+
+test "the slice is a stencil unless the terminal has 256 colors" {
+  run_as_written()
+  (term, is_stencil) = each(("xterm", true), ("xterm-256color", false))
+  Env.vars["TERM"] = term
+  Stdin.after(1s, "q")
+  expect main() == 0 and Stdout.out.contains("▒") == is_stencil
+}

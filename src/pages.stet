@@ -66,7 +66,7 @@ fn entry(mineral: Mineral, heading: Str, note: Str) {
 // Each of the mineral's colors at its brightest.
 fn swatch(mineral: Mineral) -> List<Run> {
   List.filled_by(3, id => {
-    color = picture.grain_color(Grain { id, mineral, extinction: 0 }, optics.quarter_turn / 2)
+    color = picture.brightest_color(Grain { id, mineral, extinction: 0 })
     Run { text: "██", style: Style { color: eyepiece.terminal_color(color) } }
   })
 }

@@ -21,7 +21,7 @@ pub const glass = rgb(12, 18, 38)
 table hues(mineral: Mineral) -> [Rgb; 3] {
   :quartz      => [rgb(236, 236, 232), rgb(196, 200, 208), rgb(240, 232, 196)]
   :plagioclase => [rgb(214, 226, 244), rgb(226, 230, 238), rgb(204, 218, 236)]
-  :garnet      => [rgb(58, 10, 26), rgb(54, 10, 32), rgb(60, 12, 22)]
+  :garnet      => [rgb(78, 4, 24), rgb(76, 2, 28), rgb(80, 6, 20)]
   :biotite     => [rgb(214, 130, 66), rgb(226, 124, 92), rgb(196, 142, 70)]
   :hornblende  => [rgb(96, 190, 104), rgb(142, 186, 70), rgb(72, 190, 150)]
   :augite      => [rgb(255, 204, 60), rgb(255, 160, 48), rgb(240, 222, 96)]
@@ -63,6 +63,11 @@ pub fn grain_color(grain: Grain, angle: Angle) -> Rgb {
   if grain.mineral == :garnet { hue } else { hue.faded(glow(grain, angle)) }
 }
 
+// The grain's color halfway between two of its dark angles.
+pub fn brightest_color(grain: Grain) -> Rgb {
+  grain_color(grain, grain.dark_phase() + optics.quarter_turn / 2)
+}
+
 // An outline on two sides of each grain is enough to separate it from all of its neighbors.
 fn is_on_outline(ground: Slice, spot: Spot, grain: Grain) -> Bool {
   is_other(ground, spot.neighbor(:right), grain) or is_other(ground, spot.neighbor(:down), grain)
@@ -81,7 +86,7 @@ pub fn spot_color(ground: Slice, spot: Spot, angle: Angle) -> Rgb {
   is_outline = is_on_outline(ground, spot, grain)
 
   // Black grains would run together without a faint rim.
-  if is_outline and grain.mineral == :garnet { return rgb(92, 20, 42) }
+  if is_outline and grain.mineral == :garnet { return rgb(112, 12, 38) }
   if is_outline and grain.light(angle) == :dark { return rgb(22, 22, 26) }
   if is_outline {
     color.faded(80)

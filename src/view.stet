@@ -2,7 +2,7 @@
 import extra/term_ui as ui
 import extra/tui { Key, Style }
 import ./app { App, Notice }
-import ./eyepiece { Scene }
+import ./eyepiece { Look, Scene }
 import ./gauge
 import ./hint { Hint }
 import ./optics
@@ -20,13 +20,13 @@ const walking_keys: [(Direction, Key, Char, Char); 4] = [
 ]
 
 // This runs again after every key or timer, so the state may only change inside a handler.
-pub fn show(edit game: App) {
+pub fn show(edit game: App, look: Look) {
   ui.with_size((columns, rows) => {
     (width, height) = eyepiece.full_size(eyepiece.best_zoom(columns, rows - rows_below_slice))
     shown_rows = max(min(height, rows - rows_below_slice), 0)
     margins = (max(columns - width, 0) / 2, max(rows - rows_below_slice - height, 0) / 2)
     ui.column(padding: margins, () => {
-      microscope(game, shown_rows)
+      microscope(game, look, shown_rows)
       gauges(game)
       notice_line(game)
       ui.label(
@@ -79,7 +79,7 @@ fn handle_keys(edit game: App) {
   if ui.is_pressed(:char('q')) { ui.quit() }
 }
 
-fn microscope(game: App, rows: Size) {
+fn microscope(game: App, look: Look, rows: Size) {
   // The timer's only job is to make the view run again.
   _ = ui.every("blink", blink)
   is_mote_lit = ui.elapsed().ms() / blink.ms() % 2 == 0
@@ -89,6 +89,7 @@ fn microscope(game: App, rows: Size) {
   trail = game.hint?.trail else []
   ui.canvas(height: :fixed(rows), (edit frame) => {
     eyepiece.draw(edit frame, Scene {
+      look,
       ground: crossing.ground,
       pose: crossing.pose,
       is_mote_lit,

@@ -5,7 +5,9 @@ import ./samples { game_on }
 const right = "\x1b[C"
 
 fn render(edit session: ui.Session, edit game: App) -> Text {
-  session.render((edit provider) => with ui.View = edit provider { show(edit game) }).text()
+  session
+    .render((edit provider) => with ui.View = edit provider { show(edit game, :shaded) })
+    .text()
 }
 
 fn play(edit game: App, keys: Str) -> Text {
