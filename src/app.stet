@@ -89,15 +89,16 @@ pub fn App.take_hint(edit self) {
   if @crossing.is_across() { return }
   @hint = hint.next_leg(@crossing)
   @hints_taken += 1
-  @notice = :quiet
 }
 
 // Enters the grain underfoot in the notebook, and returns what there is to say about that.
 fn App.study(edit self) -> Notice {
-  grain = @crossing.underfoot() else return :quiet
+  // A discovery stays on the screen while the mote moves on, or a held key would hide it at once.
+  no_news = if @notice is :sketched | :recognized(_) { @notice } else { :quiet }
+  grain = @crossing.underfoot() else return no_news
   was_known = @notebook.recognizes(grain.mineral)
   is_new = @notebook.observe(@slice_number, grain, @crossing.pose.angle)
-  if was_known or not is_new { return :quiet }
+  if was_known or not is_new { return no_news }
   if @notebook.recognizes(grain.mineral) { :recognized(grain.mineral) } else { :sketched }
 }
 

@@ -29,10 +29,7 @@ pub fn show(edit game: App, look: Look) {
       microscope(game, look, shown_rows)
       gauges(game)
       notice_line(game)
-      ui.label(
-        " arrows walk · z x turn · n notebook · t hint · r restart · ? help · q quit",
-        style: Style { dim: true },
-      )
+      advice_line(game)
     })
   })
 
@@ -120,7 +117,7 @@ fn notice_line(game: App) {
     return ui.label(" {result_text(game)}", style: Style { color: :green, bold: true })
   }
 
-  ui.label(" {notice_text(game)}", style: Style { color: notice_color(game.notice) })
+  ui.label(" {notice_text(game.notice)}", style: Style { color: notice_color(game.notice) })
 }
 
 table notice_color(notice: Notice) -> tui.Color {
@@ -129,10 +126,10 @@ table notice_color(notice: Notice) -> tui.Color {
   :sketched or :recognized(_)                    => :cyan
 }
 
-fn notice_text(game: App) -> Text {
-  match game.notice {
+fn notice_text(notice: Notice) -> Text {
+  match notice {
     :welcome => "You're the blinking mote. Reach the right edge, on dark and dim grains only."
-    :quiet => if game.hint is some(leg) { hint_text(leg) } else { "" }
+    :quiet => ""
     :too_bright => "Too bright to stand on. Turn the stage, or find another way."
     :edge_of_slide => "That's the edge of the slide."
     :turn_refused => "The stage won't turn further: your own grain would be too bright."
@@ -141,14 +138,23 @@ fn notice_text(game: App) -> Text {
   }
 }
 
+fn advice_line(game: App) {
+  if game.hint is some(leg) and not game.crossing.is_across() {
+    return ui.label(" {hint_text(leg)}", style: Style { color: :green })
+  }
+
+  keys = "arrows walk · z x turn · n notebook · t hint · r restart · ? help · q quit"
+  ui.label(" {keys}", style: Style { dim: true })
+}
+
 fn hint_text(leg: Hint) -> Text {
-  turns = leg.turns else return "Follow the green trail all the way across."
+  turns = leg.turns else return "Follow the trail all the way across."
   key = if turns.spin == :clockwise { "x" } else { "z" }
   presses = "press {key} {turns.count.with_noun("time", "times")}"
   if leg.trail.is_empty() {
     "From here, {presses}."
   } else {
-    "Follow the green trail, and at its end {presses}."
+    "Follow the trail, and at its end {presses}."
   }
 }
 

@@ -107,11 +107,12 @@ test "the gauges show the grain underfoot, and the next one in the way that the 
 
 test "a hint stays until the stage turns, and is counted" {
   var game = game_on([(:olivine, 0), (:olivine, 14)])
-  expect play(edit game, "tl").contains("You sketch")
-  expect play(edit game, "l").contains("Follow the green trail, and at its end press z 2 times.")
+  screen = play(edit game, "tll")
+  expect screen.contains("You sketch")
+  expect screen.contains("Follow the trail, and at its end press z 2 times.")
   expect play(edit game, "t").contains("From here, press z 2 times.")
   expect not play(edit game, "z").contains("press z") and game.hint is none
-  expect play(edit game, "zt").contains("Follow the green trail all the way across.")
+  expect play(edit game, "zt").contains("Follow the trail all the way across.")
   expect play(edit game, "{"l".repeat(75)}t").contains("the fewest possible, with 3 hints!")
   expect play(edit game, "r").contains("turns 0") and game.hint is none and game.hints_taken == 0
 }
@@ -129,4 +130,10 @@ test "the help fits the screen, and three keys close it" {
   help = screen_after("?")
   expect help.contains("You're a mote") and help.contains("escape close")
   expect screen_after("?{each("?", "q", "\x1b")}") == screen_after("")
+}
+
+test "a discovery stays on the screen as the mote walks on, but a refusal doesn't" {
+  var game = game_on([(:garnet, 0), (:garnet, 0)])
+  expect play(edit game, "lllllll").contains("You recognize garnet!")
+  expect not screen_after("lx").contains("Too bright")
 }
