@@ -7,9 +7,10 @@ import ./gauge
 import ./hint { Hint }
 import ./optics
 import ./pages
-import ./slice { Direction }
+import ./slice { Direction, Pose }
 
 const blink = 400ms
+const spin_time = 200ms  // for each notch
 const rows_below_slice = 4
 
 const walking_keys: [(Direction, Key, Char, Char); 4] = [
@@ -78,30 +79,33 @@ fn handle_keys(edit game: App) {
 
 fn microscope(game: App, look: Look, rows: Size) {
   // The timer's only job is to make the view run again.
-  _ = ui.every("blink", blink)
-  is_mote_lit = ui.elapsed().ms() / blink.ms() % 2 == 0
+  _ = ui.every("animation", if game.crossing.is_across() { spin_time } else { blink })
   crossing = game.crossing
-  title = " Slice {game.slice_number}: {game.rock().title} "
-  score = " stage {crossing.pose.angle * optics.notch_degrees}° · turns {crossing.turns} · par {crossing.fewest_turns} "
-  trail = game.hint?.trail else []
-  ui.canvas(height: :fixed(rows), (edit frame) => {
-    eyepiece.draw(edit frame, Scene {
-      look,
-      ground: crossing.ground,
-      pose: crossing.pose,
-      is_mote_lit,
-      trail,
-    })
+  pose = Pose { ..crossing.pose, angle: shown_angle(game) }
+  is_mote_lit = ui.elapsed().ms() / blink.ms() % 2 == 0
+  trail = if crossing.is_across() { [] } else { game.hint?.trail else [] }
+  scene = Scene { look, ground: crossing.ground, pose, is_mote_lit, trail }
 
+  title = " Slice {game.slice_number}: {game.rock().title} "
+  degrees = pose.angle * optics.notch_degrees
+  score = " stage {degrees}° · turns {crossing.turns} · par {crossing.fewest_turns} "
+  ui.canvas(height: :fixed(rows), (edit frame) => {
+    eyepiece.draw(edit frame, scene)
     frame.put(2, 0, title, Style { bold: true })
     frame.put(frame.columns - 2 - score.char_count(), 0, score, Style {})
   })
 }
 
+// Once the mote is safe on the far glass, the stage spins by itself to show off the slice.
+fn shown_angle(game: App) -> optics.Angle {
+  notches = if game.crossing.is_across() { ui.elapsed().ms() / spin_time.ms() } else { 0 }
+  optics.turned(game.crossing.pose.angle, notches)
+}
+
 fn gauges(game: App) {
   crossing = game.crossing
   book = game.notebook
-  angle = crossing.pose.angle
+  angle = shown_angle(game)
   ui.styled_text(gauge.runs("Underfoot", crossing.underfoot(), angle, book), wraps: false)
 
   title = "Next {game.facing}"

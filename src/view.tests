@@ -137,3 +137,13 @@ test "a discovery stays on the screen as the mote walks on, but a refusal doesn'
   expect play(edit game, "lllllll").contains("You recognize garnet!")
   expect not screen_after("lx").contains("Too bright")
 }
+
+test "the stage spins by itself only after a crossing, and that costs no turns" {
+  var game = game_on([]), session = ui.Session.new((80, 24))
+  session.advance(1s)
+  expect render(edit session, edit game).contains("stage 0°")
+  session.send_keys("L")
+  expect render(edit session, edit game).contains("stage 25° · turns 0")
+  session.advance(spin_time)
+  expect render(edit session, edit game).contains("stage 30° · turns 0")
+}
