@@ -1,3 +1,5 @@
+import random
+import ./rock
 import ./samples { bands }
 
 fn drawn(size: (Int, Int), spot: Spot) -> List<Text> {
@@ -52,4 +54,19 @@ test "a stencil fills in just what can't be stood on" {
   })
 
   expect frame.text().lines()[10].starts_with(">°██  ··  ▓▓▀▄* ")
+}
+
+test "a cut slice is drawn exactly the same after a quarter turn" (
+  angle: optics.Angle,
+  look: Look,
+  x: Column,
+) {
+  var rng = random.new(angle)
+  ground = rock.cut(:gneiss, edit rng)
+  before = Scene { look, ground, pose: Pose { ..slice.start, angle }, is_mote_lit: true }
+  after = Scene { ..before, pose: Pose { ..slice.start, angle: (angle + 18) % 72 } }
+  for y in 0..slice.height by 2 {
+    (upper, lower) = (Spot { x, y }, Spot { x, y: y + 1 })
+    expect cell(before, upper, lower) == cell(after, upper, lower)
+  }
 }

@@ -1,11 +1,29 @@
-// Types into the built program, PROGRAM, on a terminal of its own, and checks what it draws.
-//
-// Keep this to starting, a key or two and quitting. Test whole screens with a ui.Session.
+// Plays the built program, PROGRAM, on a terminal of its own, and crosses each kind of rock at par.
 import exec
 import net
-import settings
 import tasks
 import extra/tui
+import /src/app { App }
+import /src/rock { Rock }
+import /src/search
+import /src/slice { Move }
+
+const seed = 2027
+
+table key(move: Move) -> Str {
+  :step(:left)             => "h"
+  :step(:down)             => "j"
+  :step(:up)               => "k"
+  :step(:right)            => "l"
+  :turn(:counterclockwise) => "z"
+  :turn(:clockwise)        => "x"
+}
+
+fn winning_keys(slice_number: Int) -> Text {
+  ground = App.new(seed, slice_number).crossing.ground
+  way = search.way_across(ground, slice.start) else panic("there's no way across")
+  way.map(move => key(move)).join("")
+}
 
 // Plays the program's output on `screen`, which is a terminal emulator, until that shows `text`.
 fn wait_for(terminal: net.Conn, edit screen: tui.Pane, text: Str) {
@@ -16,7 +34,7 @@ fn wait_for(terminal: net.Conn, edit screen: tui.Pane, text: Str) {
 }
 
 fn main() {
-  program = settings.program("PROGRAM") else panic("PROGRAM isn't set")
+  program = Env.get("PROGRAM") else panic("PROGRAM isn't set")
   options = exec.Start {
     input: :terminal,
     output: :terminal,
@@ -25,12 +43,17 @@ fn main() {
     input_permit: exec.any_input(),
   }
 
-  :started(child) = exec.start(program, options) else panic("it didn't start")
+  :started(child) = exec.start("{program} --seed {seed}", options) else panic("it didn't start")
   terminal = Exec.stream(child, :input) else panic("it has no terminal")
   var screen = tui.Pane.new(80, 24, 0)
-  wait_for(terminal, edit screen, "turns 0")
-  terminal.add("x".bytes)
-  wait_for(terminal, edit screen, "turns 1")
+  for index, kind in Rock.all {
+    wait_for(terminal, edit screen, "Slice {index + 1}: {kind.title}")
+    terminal.add(winning_keys(index + 1).bytes)
+    wait_for(terminal, edit screen, "the fewest possible!")
+    terminal.add("\r".bytes)
+  }
+
+  wait_for(terminal, edit screen, "Slice 7: Garnet gneiss")
   terminal.add("q".bytes)
 
   // Read to the end, since it can't end while the terminal's buffer is full.
