@@ -91,8 +91,9 @@ fn microscope(game: App, look: Look, rows: Size) {
   score = " stage {degrees}° · turns {crossing.turns} · par {crossing.fewest_turns} "
   ui.canvas(height: :fixed(rows), (edit frame) => {
     eyepiece.draw(edit frame, scene)
-    frame.put(2, 0, title, Style { bold: true })
-    frame.put(frame.columns - 2 - score.char_count(), 0, score, Style {})
+    score_column = frame.columns - 2 - score.char_count()
+    frame.put(score_column, 0, score, Style {})
+    if 2 + title.size <= score_column { frame.put(2, 0, title, Style { bold: true }) }
   })
 }
 

@@ -147,3 +147,9 @@ test "the stage spins by itself only after a crossing, and that costs no turns" 
   session.advance(spin_time)
   expect render(edit session, edit game).contains("stage 30° · turns 0")
 }
+
+test "a narrow screen has the score, and no scrap of the title" {
+  var game = game_on([]), session = ui.Session.new((44, 14))
+  screen = render(edit session, edit game)
+  expect screen.contains("stage 0° · turns 0 · par 0") and not screen.contains("Slice")
+}
