@@ -10,7 +10,8 @@ import ./app { App }
 import ./eyepiece { Look }
 import ./view
 
-type SliceNumber = u32 where it >= 1, "slices are numbered from 1"
+// The upper limit only leaves room to count on.
+type SliceNumber = Int where 1 <= it <= 4_000_000_000
 
 // Cross a slice of rock under a polarizing microscope, walking only on dark grains.
 data Options {

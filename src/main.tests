@@ -38,9 +38,9 @@ test "it says so if there's no terminal" {
   expect main() == 1 and Log.lines.any(line => line.contains("can't use the terminal"))
 }
 
-test "there's no slice 0" {
-  Env.arguments = ["--slice", "0"]
-  expect main() == 2 and Log.lines.any(line => line.contains("slices are numbered from 1"))
+test "a slice number that's out of range is refused, with the true range" {
+  Env.arguments = ["--slice", each("0", "-1", "4294967296")]
+  expect main() == 2 and Log.lines.any(line => line.contains("--slice must be 1 to 4000000000"))
 }
 
 test "the slice is a stencil unless the terminal has 256 colors" {
