@@ -61,8 +61,9 @@ pub fn Grain.light(self, angle: Angle) -> Light {
   if offset == 0 { :dark } else if offset <= @mineral.leeway { :dim } else { :bright }
 }
 
+// The claims spell out their numbers, so that they also check the constants above.
 pub proof fn a_quarter_turn_changes_no_light(grain: Grain, angle: Angle) {
-  claim grain.light(turned(angle, 90 / notch_degrees)) == grain.light(angle)
+  claim grain.light((angle + 18) % 72) == grain.light(angle)
 }
 
 pub proof fn garnet_is_always_dark(grain: Grain, angle: Angle) {

@@ -98,6 +98,5 @@ pub fn spot_color(ground: Slice, spot: Spot, angle: Angle) -> Rgb {
 }
 
 pub proof fn a_quarter_turn_changes_no_color(ground: Slice, spot: Spot, angle: Angle) {
-  claim spot_color(ground, spot, optics.turned(angle, 90 / optics.notch_degrees))
-    == spot_color(ground, spot, angle)
+  claim spot_color(ground, spot, (angle + 18) % 72) == spot_color(ground, spot, angle)
 }
