@@ -10,6 +10,18 @@
 2. A turn is refused if it would make my own grain too bright, and for no other reason. A refused move changes nothing.
 3. A grain looks exactly the same after a quarter turn.
 4. Every slice has a way across, and nothing that I do can lose it.
-5. The picture doesn't lie: whatever I can stand on is drawn darker than whatever I can't.
+5. The picture doesn't lie: whatever I can stand on is drawn darker than whatever I can't, apart from the mote and a hint's trail.
 6. A garnet is dark at every angle. Any other grain goes dark four times in a full turn.
 7. My notebook has only the minerals that I've studied, and never forgets one.
+
+## Other rules
+- The mote starts on the glass at the left, with the stage at 0°. It's across at the last column on the right, and then can't be moved.
+- The mote steps in four directions. Grains that touch only at a corner aren't neighbors.
+- Quartz is dim for 15° on each side of dark, muscovite and calcite for 5°, and the rest for 10°.
+- Every notch counts as a turn, on glass and garnet too. A refused one doesn't.
+- Starting a slice again resets its turns and hints, and keeps the notebook.
+- A hint lasts until the stage turns. Hints are counted in the result, and cost nothing else.
+- A twin counts as one grain in the notebook, however many of its stripes are studied.
+- After the sixth rock, the rocks come round again in new slices, without end.
+- A slice depends only on the seed and its number, and not on the terminal's size.
+- `q` closes an open page, and otherwise quits at once with code 0. Ctrl-C exits with 130.
