@@ -61,6 +61,8 @@ pub fn Crossing.attempt(edit self, move: Move) -> Bool {
   }
 
   next = @ground.after(@pose, move) else return false
+
+  // The way on now begins by taking this move back.
   proof slice.a_move_can_be_taken_back(@ground, @pose, move)
   @way_on = proof_only([slice.opposite(move)] + @way_on)
   @pose = next

@@ -101,11 +101,7 @@ pub fn Slice.is_way_across(self, from: Pose, moves: [Move]) -> Bool {
   claim result == leads_across(self, from, moves)
 
   var pose = from
-  for done, move in moves {
-    invariant leads_across(self, pose, moves[done..]) == leads_across(self, from, moves)
-
-    pose = @after(pose, move) else return false
-  }
+  for move in moves { pose = @after(pose, move) else return false }
 
   pose.spot.is_across()
 }
