@@ -78,3 +78,45 @@ pub proof fn other_grains_go_dark_four_times(grain: Grain, angle: Angle) {
   claim (grain.light(angle) == :dark)
     == (angle == first or angle == first + 18 or angle == first + 36 or angle == first + 54)
 }
+
+// How far from dark a mineral stays dim, as NOTES.md gives it.
+spec fn dim_degrees(mineral: Mineral) -> Int {
+  if mineral == :quartz { 15 } else if mineral is :muscovite | :calcite { 5 } else { 10 }
+}
+
+// The dark angles are listed from -90° to 360°, so that the nearest is always among them.
+pub proof fn a_grain_is_bright_unless_near_dark(grain: Grain, angle: Angle) {
+  require grain.mineral != :garnet
+
+  spec past_first = (angle - grain.dark_phase()) * notch_degrees
+  claim (grain.light(angle) == :bright) == every dark in [-90, 0, 90, 180, 270, 360] {
+    (past_first - dark).abs() > dim_degrees(grain.mineral)
+  }
+}
+
+spec fn is_open(twin: Grain, stripe: Stripe, angle: Angle) -> Bool {
+  Grain { ..twin, stripe }.light(angle) != :bright
+}
+
+// Each stripe leads to the next, but no angle opens five in a row, so the stage has to be turned.
+pub proof fn a_twin_is_a_stair(twin: Grain, stripe: Stripe) {
+  require twin.mineral == :plagioclase
+
+  claim if stripe < 7 {
+    any angle: Angle {
+      is_open(twin, stripe, angle) and is_open(twin, stripe + 1, angle)
+    }
+  }
+
+  claim if stripe < 4 {
+    every angle: Angle {
+      any ahead in 0..5 { not is_open(twin, stripe + ahead, angle) }
+    }
+  }
+
+  // Both stripes are dim halfway between their dark angles.
+  spec between = (twin.extinction + 2 + (stripe + 1) / 2) % 18
+  prove if stripe < 7 {
+    is_open(twin, stripe, between) and is_open(twin, stripe + 1, between)
+  }
+}

@@ -19,6 +19,16 @@ test "a grain is dim on both sides of its dark angle" {
   expect light_curve(Grain { id: 0, mineral: :garnet, extinction: 3 }) == "__________________"
 }
 
+test "quartz stays dim the longest, and muscovite and calcite the shortest" {
+  mineral = each(Mineral.all)
+  expect light_curve(Grain { id: 0, mineral, extinction: 4 }) == match mineral {
+    :quartz => "#..._...##########"
+    :plagioclase | :biotite | :hornblende | :augite | :olivine => "##.._..###########"
+    :muscovite | :calcite => "###._.############"
+    :garnet => "__________________"
+  }
+}
+
 test "the stage goes round in both directions" {
   expect turned(71, 1) == 0 and turned(0, -1) == 71
   expect full_turn * notch_degrees == 360
