@@ -1,6 +1,7 @@
 import random
 import ./rock
-import ./samples { bands }
+import ./samples { bands, jumbled }
+import ./screens { Truth }
 
 fn drawn(size: (Int, Int), spot: Spot) -> List<Text> {
   var frame = Frame.new(size)
@@ -69,4 +70,40 @@ test "a cut slice is drawn exactly the same after a quarter turn" (
     (upper, lower) = (Spot { x, y }, Spot { x, y: y + 1 })
     expect cell(before, upper, lower) == cell(after, upper, lower)
   }
+}
+
+fn expect_drawn_truly(size: (Int, Int), truth: Truth) {
+  scene = Scene { ground: truth.ground, pose: truth.pose, is_mote_lit: true, trail: truth.trail }
+  var shaded = Frame.new(size), stencil = Frame.new(size)
+  draw(edit shaded, scene)
+  screens.expect_full_color(shaded, truth)
+  draw(edit stencil, Scene { ..scene, look: :stencil })
+  screens.expect_stencil(stencil, truth)
+}
+
+test "every dot shows its own spot at the stage's angle, at each zoom" {
+  (size, zoom) = each(((80, 20), 1), ((157, 40), 1), ((158, 38), 2), ((237, 57), 3))
+  pose = Pose { spot: Spot { x: 41, y: each(16, 17) }, angle: 29 }
+  trail = [Spot { x: 42, y: 17 }, Spot { x: 43, y: 17 }, Spot { x: 43, y: 18 }]
+  expect_drawn_truly(size, Truth { ground: jumbled(:marble, 1), pose, zoom, trail })
+}
+
+test "a picture that's scrolled to a corner or to the middle shows the right ground" {
+  size = each((30, 20), (80, 9), (31, 10))
+  (x, y) = each((0, 0), (77, 0), (0, 35), (77, 35), (40, 21))
+  pose = Pose { spot: Spot { x, y }, angle: 7 }
+  expect_drawn_truly(size, Truth { ground: jumbled(:marble, 2), pose })
+}
+
+// These run from room for one character to more than the slice needs, at a zoom of 1.
+type FrameColumns = Int where 3 <= it <= 90
+type FrameRows = Int where 3 <= it <= 24
+
+test "a frame of any size shows the ground around the mote" (
+  columns: FrameColumns,
+  rows: FrameRows,
+  pose: Pose,
+  kind: rock.Rock,
+) {
+  expect_drawn_truly((columns, rows), Truth { ground: jumbled(kind, 3), pose })
 }

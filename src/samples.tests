@@ -1,7 +1,9 @@
-// Small slices for tests.
+// Slices for tests.
+import random
 import ./app { App }
 import ./optics { Grain, Mineral, Phase }
 import ./puzzle { Puzzle }
+import ./rock { Rock }
 import ./slice { Slice, Spot }
 
 // Each grain is a band from top to bottom, two spots wide. The first begins at column 1, next to
@@ -17,6 +19,15 @@ pub fn bands(kinds: [(Mineral, Phase)]) -> Slice {
   }
 
   banded
+}
+
+// A cut slice whose crystals go dark at random angles. It's much quicker to make than a puzzle, but
+// there may be no way across it.
+pub fn jumbled(kind: Rock, seed: Int) -> Slice {
+  var rng = random.new(seed)
+  var ground = rock.cut(kind, edit rng)
+  for id in ground.crystal_ids() { ground.set_extinction(id, rng.below(optics.quarter_turn)) }
+  ground
 }
 
 pub fn game_on(kinds: [(Mineral, Phase)]) -> App {
