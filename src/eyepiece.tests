@@ -1,3 +1,4 @@
+import colors
 import random
 import ./rock
 import ./samples { bands, jumbled }
@@ -106,4 +107,31 @@ test "a frame of any size shows the ground around the mote" (
   kind: rock.Rock,
 ) {
   expect_drawn_truly((columns, rows), Truth { ground: jumbled(kind, 3), pose })
+}
+
+// Returns what a terminal with these colors shows of the scene.
+fn on_terminal(scene: Scene, palette: colors.ColorSupport) -> Frame {
+  var frame = Frame.new((80, 20)), pane = tui.Pane.new(80, 20, 0)
+  var display = tui.Display.new(tui.Modes { palette })
+  draw(edit frame, scene)
+  _ = pane.push(display.draw(frame).bytes)
+  pane.frame(0)
+}
+
+// Has a row for each mineral, with a grain in each of its three hues for each of 13 dark angles.
+fn color_chart() -> Slice {
+  var chart = Slice.bare()
+  for spot in slice.all_spots() {
+    (id, mineral) = (spot.x / 2, optics.Mineral.all[spot.y / 4])
+    chart.lay(spot, Grain { id, mineral, extinction: id / 3 })
+  }
+
+  chart
+}
+
+test "rounding to 256 or 16 colors doesn't hide where the mote can stand" {
+  truth = Truth { ground: color_chart(), pose: Pose { ..slice.start, angle: each(0..18) } }
+  scene = Scene { ground: truth.ground, pose: truth.pose, is_mote_lit: true }
+  screens.expect_darker_footing(on_terminal(scene, :ansi256), truth)
+  screens.expect_stencil(on_terminal(Scene { ..scene, look: :stencil }, :ansi16), truth)
 }

@@ -2,6 +2,9 @@
 import sockets { FakeSignals }
 import system { FakeEnv, FakeLog, FakeStdin, FakeStdout }
 import unix { FakeTerminal }
+import extra/tui
+import ./screens
+import ./slice
 
 with Env = FakeEnv { vars: Map(), arguments: ["--seed", "7"] },
   Log = FakeLog.new(),
@@ -49,4 +52,48 @@ test "the slice is a stencil unless the terminal has 256 colors" {
   Env.vars["TERM"] = term
   Stdin.after(1s, "q")
   expect main() == 0 and Stdout.out.contains("▒") == is_stencil
+}
+
+// Returns what a terminal was showing just before the program left its full screen.
+fn last_screen() -> tui.Frame {
+  var pane = tui.Pane.new(80, 24, 0)
+  _ = pane.push(Stdout.out.cut_bytes("\x1b[?1049l").0)
+  pane.frame(0)
+}
+
+test "the chosen slice reaches the terminal at the stage's angle, however many colors it has" {
+  run_as_written()
+  (name, value) = each(
+    ("COLORTERM", "truecolor"),
+    ("TERM", "xterm-256color"),
+    ("TERM", "xterm"),
+    ("NO_COLOR", "1"),
+  )
+  Env.vars["TERM"] = "xterm-256color"
+  Env.vars[name] = value
+  Env.arguments = ["--seed", "3", "--slice", "7"]
+  Stdin.after(1s, "xxxx")
+  Stdin.after(2s, "xk")
+  Stdin.after(3s, "q")
+  expect main() == 0
+
+  pose = slice.Pose { spot: slice.Spot { x: 0, y: 17 }, angle: 5 }
+  truth = screens.Truth { ground: App.new(3, 7).crossing.ground, pose }
+  match value {
+    "truecolor" => screens.expect_full_color(last_screen(), truth)
+    "xterm-256color" => screens.expect_darker_footing(last_screen(), truth)
+    else => screens.expect_stencil(last_screen(), truth)
+  }
+}
+
+test "without a seed, it prints the one that it played" {
+  run_as_written()
+  Env.vars = Map.of_pairs([("TERM", "xterm-256color"), ("COLORTERM", "truecolor")])
+  Env.arguments = []
+  Stdin.after(1s, "q")
+  expect main() == 0
+
+  words = Stdout.out.cut_bytes("crystals --seed ").1 else panic("it printed no options")
+  seed = words.cut(' ').0.to_int() else panic("it printed no seed")
+  screens.expect_full_color(last_screen(), screens.truth_of(App.new(seed, 1)))
 }

@@ -1,10 +1,20 @@
 // Reads the slice back from a screen, as a player would, and compares it with the ground.
 import extra/tui { Color, Frame, Style }
+import ./app { App }
 import ./picture
 import ./slice { Column, Pose, Row, Slice, Spot }
 
 // What a screen should be showing. Each spot is `zoom` dots across.
 pub data Truth { ground: Slice, pose: Pose, zoom: Int = 1, trail: List<Spot> = [] }
+
+pub fn truth_of(game: App, zoom: Int = 1) -> Truth {
+  Truth {
+    ground: game.crossing.ground,
+    pose: game.crossing.pose,
+    zoom,
+    trail: game.hint?.trail else [],
+  }
+}
 
 data Cell { glyph: Char, style: Style }
 
@@ -78,6 +88,29 @@ pub fn expect_full_color(frame: Frame, truth: Truth) {
       expect color == :rgb(u8(hue.red), u8(hue.green), u8(hue.blue))
     }
   }
+}
+
+// How bright one of a terminal's 256 colors looks. The first 16 are the user's to choose, so they
+// have no known brightness. A cube of six levels follows them, and then a ramp of grays.
+fn brightness(color: Color) -> Int {
+  :numbered(byte) = color else panic("{color} isn't one of the 256 colors")
+  number = Int(byte)
+  expect number >= 16
+  if number >= 232 { return 8 + 10 * (number - 232) }
+  (levels, cube) = ([0, 95, 135, 175, 215, 255], number - 16)
+  (3 * levels[cube / 36] + 6 * levels[cube / 6 % 6] + levels[cube % 6]) / 10
+}
+
+// With 256 colors, all that can be stood on is still darker than all that can't.
+pub fn expect_darker_footing(frame: Frame, truth: Truth) {
+  var footing = List<Int>(), barred = List<Int>()
+  for (spot, color) in dots_of(frame, truth) {
+    if spot == truth.pose.spot or truth.trail.has(spot) { continue }
+    edit shades = if truth.ground.can_stand(Pose { ..truth.pose, spot }) { footing } else { barred }
+    shades.push(brightness(color))
+  }
+
+  expect footing.max() is some(lightest) and barred.min() is some(darkest) and lightest < darkest
 }
 
 // A half of a character is filled in just when its spot can't be stood on.

@@ -1,13 +1,16 @@
 // A Session runs the view with no terminal.
 import ./notebook
 import ./samples { game_on }
+import ./screens
 
 const right = "\x1b[C"
 
+fn frame_of(edit session: ui.Session, edit game: App, look: Look) -> tui.Frame {
+  session.render((edit provider) => with ui.View = edit provider { show(edit game, look) })
+}
+
 fn render(edit session: ui.Session, edit game: App) -> Text {
-  session
-    .render((edit provider) => with ui.View = edit provider { show(edit game, :shaded) })
-    .text()
+  frame_of(edit session, edit game, :shaded).text()
 }
 
 fn play(edit game: App, keys: Str) -> Text {
@@ -152,4 +155,29 @@ test "a narrow screen has the score, and no scrap of the title" {
   var game = game_on([]), session = ui.Session.new((44, 14))
   screen = render(edit session, edit game)
   expect screen.contains("stage 0° · turns 0 · par 0") and not screen.contains("Slice")
+}
+
+test "the picture follows the mote, the stage, a hint and the size of the screen" {
+  var game = App.new(7, 1), session = ui.Session.new((80, 24))
+  sizes = [((80, 24), 1), ((101, 31), 1), ((158, 41), 1), ((158, 42), 2), ((33, 12), 1)]
+  for keys in ["", "xxx", "t", "LjL", "zt", "JL", "r"] {
+    session.send_keys(keys)
+    for (size, zoom) in sizes {
+      session.resize(size)
+      shaded = frame_of(edit session, edit game, :shaded)
+      screens.expect_full_color(shaded, screens.truth_of(game, zoom))
+      stencil = frame_of(edit session, edit game, :stencil)
+      screens.expect_stencil(stencil, screens.truth_of(game, zoom))
+    }
+  }
+}
+
+test "the picture spins with the stage after a crossing, and has no trail" {
+  var game = game_on([(:olivine, 0), (:quartz, 1)]), session = ui.Session.new((80, 24))
+  session.send_keys("t{"l".repeat(77)}")
+  session.advance(1s)
+  frame = frame_of(edit session, edit game, :shaded)
+  pose = Pose { spot: slice.Spot { x: 77, y: 18 }, angle: 5 }
+  expect frame.text().contains("stage 25°")
+  screens.expect_full_color(frame, screens.Truth { ground: game.crossing.ground, pose })
 }
