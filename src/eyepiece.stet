@@ -57,9 +57,50 @@ pub fn draw(edit frame: Frame, scene: Scene) {
   draw_border(edit frame, mote_column - left + 1, mote_row - top + 1)
 }
 
+spec fn is_footing(scene: Scene, spot: Spot) -> Bool {
+  scene.ground.can_stand(Pose { spot, angle: scene.pose.angle })
+}
+
+spec fn is_covered(scene: Scene, spot: Spot) -> Bool {
+  spot == scene.pose.spot or scene.trail.has(spot)
+}
+
+spec fn is_true_shade(scene: Scene, spot: Spot, color: Color) -> Bool {
+  if is_covered(scene, spot) { return true }
+  :rgb(red, green, blue) = color else return false
+  luma = (3 * red + 6 * green + blue) / 10
+  if is_footing(scene, spot) { luma <= 48 } else { luma >= 70 }
+}
+
 fn cell(scene: Scene, upper: Spot, lower: Spot) -> (Str, Style) {
+  // At the stage's angle, each half is dark if it can be stood on, and light if it can't.
+  claim if scene.look == :shaded {
+    (glyph, style) = result
+    glyph == "▀"
+      and not style.reverse
+      and is_true_shade(scene, upper, style.color)
+      and is_true_shade(scene, lower, style.background)
+  }
+
+  // In a stencil, each half is filled in just when it can't be stood on.
+  claim if scene.look == :stencil
+      and not is_covered(scene, upper)
+      and not is_covered(scene, lower) {
+    match (is_footing(scene, upper), is_footing(scene, lower)) {
+      (true, true) => result.0 is " " | "·"
+      (true, false) => result.0 == "▄"
+      (false, true) => result.0 == "▀"
+      (false, false) => result.0 is "█" | "▓" | "▒"
+    }
+  }
+
   if scene.look == :stencil { return stencil_cell(scene, upper, lower) }
   ("▀", Style { color: dot_color(scene, upper), background: dot_color(scene, lower) })
+}
+
+pub proof fn a_quarter_turn_changes_no_cell(scene: Scene, upper: Spot, lower: Spot) {
+  spec pose = Pose { ..scene.pose, angle: (scene.pose.angle + 18) % 72 }
+  claim cell(Scene { ..scene, pose }, upper, lower) == cell(scene, upper, lower)
 }
 
 // Neighboring grains can be told apart by these, even with no color.
