@@ -97,6 +97,22 @@ pub spec fn leads_across(slice: Slice, pose: Pose, moves: [Move]) -> Bool {
   slice.after(pose, moves[0]) is some(next) and leads_across(slice, next, moves[1..])
 }
 
+// A list of moves of any length, for claims about every way that a player could try.
+pub spec data Way { moves: List<Move> }
+
+pub spec fn turns_in(moves: [Move]) -> Int { moves.count(move => move is :turn(_)) }
+
+pub spec fn is_cut_off(slice: Slice, pose: Pose) -> Bool {
+  every way: Way { not leads_across(slice, pose, way.moves) }
+}
+
+// Whether every way across takes at least this many turns.
+pub spec fn needs_turns(slice: Slice, pose: Pose, turns: Int) -> Bool {
+  every way: Way {
+    if leads_across(slice, pose, way.moves) { turns_in(way.moves) >= turns }
+  }
+}
+
 pub fn Slice.is_way_across(self, from: Pose, moves: [Move]) -> Bool {
   claim result == leads_across(self, from, moves)
 
