@@ -1,7 +1,7 @@
 // One attempt to cross a slice. Only this module can move the mote or turn the stage.
 import ./optics { Grain }
 import ./puzzle { Puzzle }
-import ./slice { Move, Pose, Slice, leads_across }
+import ./slice { Move, Pose, Slice, leads_across, needs_turns, turns_in }
 
 pub type Crossing {
   pub readonly ground: Slice,
@@ -18,8 +18,15 @@ pub type Crossing {
   // Whatever the player has done, there's still a way across.
   claim leads_across(@ground, @pose, @way_on)
 
+  // Nobody can beat par: the turns so far and those still needed come to at least that.
+  claim needs_turns(@ground, @pose, @fewest_turns - @turns)
+
 pub fn Crossing.new(puzzle: Puzzle) -> Crossing {
   claim result.ground == puzzle.ground and result.pose == slice.start and result.turns == 0
+
+  // Par can be met.
+  claim leads_across(result.ground, result.pose, puzzle.solution)
+    and turns_in(puzzle.solution) == result.fewest_turns
 
   Crossing {
     ground: puzzle.ground,
@@ -30,7 +37,13 @@ pub fn Crossing.new(puzzle: Puzzle) -> Crossing {
 
 pub fn Crossing.underfoot(self) -> Grain? { @ground.grain_at(@pose.spot) }
 
-pub fn Crossing.is_across(self) -> Bool { @pose.spot.is_across() }
+pub fn Crossing.is_across(self) -> Bool {
+  claim result == (@pose.spot.x == slice.width - 1)
+  claim if result { @turns >= @fewest_turns }
+
+  proof slice.the_far_edge_needs_no_turns(@ground, @pose, @fewest_turns - @turns)
+  @pose.spot.is_across()
+}
 
 // Returns false if the move is refused.
 pub fn Crossing.attempt(edit self, move: Move) -> Bool {
@@ -65,6 +78,7 @@ pub fn Crossing.attempt(edit self, move: Move) -> Bool {
   // The way on now begins by taking this move back.
   proof slice.a_move_can_be_taken_back(@ground, @pose, move)
   @way_on = proof_only([slice.opposite(move)] + @way_on)
+  proof slice.a_move_saves_only_its_own_turn(@ground, @pose, move, @fewest_turns - @turns)
   @pose = next
   if move is :turn(_) { @turns += 1 }
   true

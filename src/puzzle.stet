@@ -3,17 +3,20 @@ import random { Rng }
 import ./optics
 import ./rock { Rock }
 import ./search
-import ./slice { Move, Slice, leads_across, start }
+import ./slice { Move, Slice, is_cut_off, leads_across, needs_turns, start, turns_in }
 
-// `solution` has the fewest turns.
 pub type Puzzle { pub readonly ground: Slice, pub readonly solution: List<Move> }
   // Nobody is given a slice that can't be crossed.
   claim @ground.can_stand(start) and leads_across(@ground, start, @solution)
 
-// Returns none if there's no way across. The search's answer is walked by the game's own rules, so
-// the search doesn't have to be trusted.
+  // No way across has fewer turns than the solution.
+  claim needs_turns(@ground, start, turns_in(@solution))
+
+// Returns none if there's no way across. The search's answer is also walked by the game's own
+// rules, so that this holds even while a change to the search is unproved.
 pub fn Puzzle.of(take ground: Slice) -> Puzzle? {
   claim if result is some(puzzle) { puzzle.ground == ground }
+  claim if result is none { not ground.can_stand(start) or is_cut_off(ground, start) }
 
   if not ground.can_stand(start) { return none }
   solution = try search.way_across(ground, start)

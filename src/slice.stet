@@ -147,3 +147,29 @@ pub proof fn a_move_can_be_taken_back(slice: Slice, pose: Pose, move: Move) {
 
   claim if slice.after(pose, move) is some(next) { slice.after(next, opposite(move)) == some(pose) }
 }
+
+pub proof fn a_move_saves_only_its_own_turn(slice: Slice, pose: Pose, move: Move, turns: Int) {
+  require needs_turns(slice, pose, turns)
+
+  claim if slice.after(pose, move) is some(next) {
+    needs_turns(slice, next, turns - turns_in([move]))
+  }
+
+  next = slice.after(pose, move) else return
+  prove every way: Way {
+    if leads_across(slice, next, way.moves) { turns_in([move]) + turns_in(way.moves) >= turns }
+  } by {
+    longer = Way { moves: [move] + way.moves }
+    prove leads_across(slice, pose, longer.moves)
+    prove turns_in(longer.moves) >= turns
+  }
+}
+
+pub proof fn the_far_edge_needs_no_turns(slice: Slice, pose: Pose, turns: Int) {
+  require needs_turns(slice, pose, turns)
+
+  claim if pose.spot.x == width - 1 { turns <= 0 }
+
+  stay = Way { moves: [] }
+  prove leads_across(slice, pose, stay.moves) == (pose.spot.x == width - 1)
+}
