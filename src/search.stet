@@ -51,6 +51,7 @@ pub fn way_across(ground: Slice, from: Pose) -> List<Move>? {
           if Int(earlier) < tried { is_tried(ground, arrivals, key(pose), :step(earlier)) }
         }
 
+        proof keys_mirror_a_move(ground, pose, :step(direction))
         if discover(ground, edit arrivals, pose, :step(direction)) is some(next) {
           layer.push(next)
         }
@@ -67,6 +68,7 @@ pub fn way_across(ground: Slice, from: Pose) -> List<Move>? {
           if Int(earlier) < tried { is_tried(ground, arrivals, key(pose), :turn(earlier)) }
         }
 
+        proof keys_mirror_a_move(ground, pose, :turn(spin))
         if discover(ground, edit arrivals, pose, :turn(spin)) is some(next) {
           next_layer.push(next)
         }
@@ -83,11 +85,6 @@ pub fn way_across(ground: Slice, from: Pose) -> List<Move>? {
 
 // Returns where the move leads, if it's allowed and nothing has led there before.
 fn discover(ground: Slice, edit arrivals: [Arrival], pose: Pose, move: Move) -> Pose? {
-  proved require ground.can_stand(pose)
-
-  claim is_mirrored_by_keys(ground, pose, move)
-
-  proof keys_mirror_a_move(ground, pose, move)
   next = try ground.after(pose, move)
   if arrivals[key(next)] is not :unseen { return none }
   arrivals[key(next)] =

@@ -41,17 +41,15 @@ proof fn a_key_moves_with_its_poses(ground: Slice, pose: Pose, move: Move) {
   prove pose_of(key(pose)) == Pose { spot: pose.spot, angle: pose.angle % 18 }
 }
 
-// Whether a move, and the one that takes it back, do to keys what they do to poses.
-spec fn is_mirrored_by_keys(ground: Slice, pose: Pose, move: Move) -> Bool {
-  next = ground.after(pose, move) else return key_after(ground, key(pose), move) is none
-  key_after(ground, key(pose), move) == some(key(next))
-    and key_after(ground, key(next), slice.opposite(move)) == some(key(pose))
-}
-
+// A move, and the one that takes it back, do to keys what they do to poses.
 proof fn keys_mirror_a_move(ground: Slice, pose: Pose, move: Move) {
   require ground.can_stand(pose)
 
-  claim is_mirrored_by_keys(ground, pose, move)
+  claim match ground.after(pose, move) {
+    some(next) => key_after(ground, key(pose), move) == some(key(next))
+      and key_after(ground, key(next), slice.opposite(move)) == some(key(pose))
+    none => key_after(ground, key(pose), move) is none
+  }
 
   a_key_moves_with_its_poses(ground, pose, move)
   slice.a_move_can_be_taken_back(ground, pose, move)
