@@ -2,11 +2,11 @@
 import random
 import ./crossing { Crossing }
 import ./hint { Hint }
-import ./notebook { Notebook }
+import ./notebook { Notebook, Specimen }
 import ./optics { Mineral }
 import ./puzzle { Puzzle }
 import ./rock { Rock }
-import ./slice { Direction, Spin }
+import ./slice { Direction, Move, Spin }
 
 // What the last key did, if that needs saying.
 pub type Notice =
@@ -32,6 +32,39 @@ pub type App {
   pub open_page: Page? = none,
   puzzle: Puzzle,
 }
+  // The notebook never loses an entry, even to a restart or to the next slice.
+  claim every method { (old @notebook.specimens).is_prefix_of(@notebook.specimens) }
+
+  // It gains only a grain that's underfoot and fully dark. A dash stands on two grains.
+  claim every method {
+    every specimen in @notebook.specimens {
+      (old @notebook.specimens).has(specimen)
+        or is_studying(@slice_number, @crossing, specimen)
+        or is_studying(old @slice_number, old @crossing, specimen)
+    }
+  }
+
+spec fn is_studying(slice_number: Int, crossing: Crossing, specimen: Specimen) -> Bool {
+  crossing.ground.grain_at(crossing.pose.spot) is some(grain)
+    and grain.light(crossing.pose.angle) == :dark
+    and specimen == Specimen { slice_number, id: grain.id, mineral: grain.mineral }
+}
+
+// Whether the game has done just what the rules say of this move. A move that's made puts a dark
+// grain underfoot in the notebook. One that's refused, or comes after the crossing, does nothing.
+spec fn has_played(before: App, after: App, move: Move) -> Bool {
+  (was, now) = (before.crossing, after.crossing)
+  if now.ground != was.ground or now.fewest_turns != was.fewest_turns { return false }
+  if was.pose.spot.x < slice.width - 1 and was.ground.after(was.pose, move) is some(next) {
+    now.pose == next
+      and now.turns == was.turns + slice.turns_in([move])
+      and every specimen: Specimen {
+        if is_studying(after.slice_number, now, specimen) { after.notebook.specimens.has(specimen) }
+      }
+  } else {
+    now.pose == was.pose and now.turns == was.turns and after.notebook == before.notebook
+  }
+}
 
 // After the last kind of rock, they come round again in new slices.
 fn rock_of(slice_number: Int) -> Rock { Rock.all[(slice_number - 1).floor_mod(Rock.all.size)] }
@@ -46,12 +79,16 @@ pub fn App.new(seed: Int, slice_number: Int) -> App {
 }
 
 pub fn App.with_puzzle(seed: Int, slice_number: Int, take first: Puzzle) -> App {
+  claim result.notebook.specimens.is_empty()
+
   App { seed, slice_number, crossing: Crossing.new(first), puzzle: first }
 }
 
 pub fn App.rock(self) -> Rock { rock_of(@slice_number) }
 
 pub fn App.step(edit self, direction: Direction) {
+  claim has_played(old self, self, :step(direction))
+
   if @crossing.is_across() { return }
   @facing = direction
   @notice = if @crossing.attempt(:step(direction)) {
@@ -67,6 +104,14 @@ pub fn App.step(edit self, direction: Direction) {
 pub fn App.dash(edit self, direction: Direction) {
   first = @crossing.underfoot()
   loop {
+    invariant @crossing.underfoot() == first and @crossing.pose.angle == old @crossing.pose.angle
+    invariant @slice_number == old @slice_number
+    invariant (old @notebook.specimens).is_prefix_of(@notebook.specimens)
+    invariant every specimen in @notebook.specimens {
+      (old @notebook.specimens).has(specimen)
+        or is_studying(old @slice_number, old @crossing, specimen)
+    }
+
     before = @crossing.pose
     @step(direction)
     if @crossing.pose == before or @crossing.underfoot() != first { return }
@@ -74,6 +119,8 @@ pub fn App.dash(edit self, direction: Direction) {
 }
 
 pub fn App.turn(edit self, spin: Spin) {
+  claim has_played(old self, self, :turn(spin))
+
   if @crossing.is_across() { return }
   if not @crossing.attempt(:turn(spin)) {
     @notice = :turn_refused
