@@ -14,7 +14,8 @@ fn generate_by_seed(kind: Rock, seed: Int) -> Puzzle {
   generate(kind, edit rng)
 }
 
-test "each rock's puzzle takes about as many turns as it should, and leads over a twin" {
+// Not every seed does so well. test/par.stet tries more of them.
+test "with seed 1, each rock's puzzle takes about as many turns as it should, and leads over a twin" {
   set_time_limit(120s)
   kind = each(Rock.all)
   puzzle = generate_by_seed(kind, 1)

@@ -1,0 +1,21 @@
+// Makes each kind of rock from several seeds, and checks that the usual par is the rock's target.
+// A single seed can fall far short. This prints the numbers in README.md, in a few minutes:
+//
+//     stet build test/par.stet -o tmp/par && tmp/par 1000
+import cores
+import /src/app { App }
+import /src/rock { Rock }
+
+const usual_seed_count = 7
+
+fn main() {
+  seed_count = Env.args().first()?.to_int() else usual_seed_count
+  seeds = List.filled_by(seed_count, seed => seed)
+  for index, kind in Rock.all {
+    pars = cores.map(seeds, seed => App.new(seed, index + 1).crossing.fewest_turns).sorted()
+    (lowest, median, highest) = (pars[0], pars[seed_count / 2], pars[seed_count - 1])
+    close = pars.count(par => (par - kind.turns).abs() <= 2)
+    Console.print("{kind.title}: {lowest} to {highest}, and {close} within 2 of {kind.turns}")
+    if median != kind.turns { panic("the median par is {median}") }
+  }
+}
