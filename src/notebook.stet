@@ -13,10 +13,15 @@ pub type Notebook { pub readonly specimens: List<Specimen> = [] }
 pub fn Notebook.new() -> Notebook { Notebook {} }
 
 pub fn Notebook.grains_studied(self, mineral: Mineral) -> Size {
+  // The page has no sketch of a mineral that hasn't been studied.
+  claim (result > 0) == any specimen in @specimens { specimen.mineral == mineral }
+
   @specimens.count(specimen => specimen.mineral == mineral)
 }
 
 pub fn Notebook.recognizes(self, mineral: Mineral) -> Bool {
+  claim result == (@specimens.count(specimen => specimen.mineral == mineral) >= 2)
+
   @grains_studied(mineral) >= grains_to_recognize
 }
 

@@ -86,6 +86,14 @@ test "every note fits the page" {
   expect play(edit game, "llln").contains(notebook.field_note(mineral))
 }
 
+test "the notebook says how far each mineral is safe" {
+  (mineral, degrees) = each((optics.Mineral.quartz, 15), (:biotite, 10), (:muscovite, 5))
+  var game = game_on([(mineral, 0), (mineral, 0)])
+  page = play(edit game, "llln")
+  expect page.contains("{mineral}, safe for {degrees}° on each side of dark")
+  expect page.count("Not yet found") == 8
+}
+
 test "the mote stays put while the notebook is open" {
   expect screen_after("nxl\x1b") == screen_after("")
 }
