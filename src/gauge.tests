@@ -18,3 +18,20 @@ test "glass is known to be dark from the start" {
   expect text_of(none, Notebook.new())
     == " Underfoot  glass        z ← __________________[__]__________________ → x"
 }
+
+test "each bar of a known mineral's gauge is the light that many notches away" (
+  grain: Grain,
+  angle: Angle,
+) {
+  var book = Notebook.new()
+  for slice_number in [1, 2] { expect book.observe(slice_number, grain, grain.dark_phase()) }
+
+  bars = runs("Underfoot", grain, angle, book)
+    .map(run => run.text)
+    .filter(text => text is "__" | "▂▂" | "▆▆")
+  expect bars == List<Text>.filled_by(19, at => match grain.light((angle + at + 63) % 72) {
+    :dark => "__"
+    :dim => "▂▂"
+    :bright => "▆▆"
+  })
+}

@@ -43,7 +43,9 @@ test "a refusal says why" {
   expect screen_after("xlz").contains("your own grain would be too bright")
 }
 
-test "r starts the slice again" { expect screen_after("xlr") == screen_after("") }
+test "r starts the slice again" {
+  expect screen_after(each("xlr", "xlktr")) == screen_after("")
+}
 
 test "a finished crossing is scored, and can't be moved" {
   expect screen_after("x{"l".repeat(77)}xh").contains("Across in 1 turn, the fewest possible!")
@@ -116,6 +118,27 @@ test "the gauges show the grain underfoot, and the next one in the way that the 
   expect play(edit game, "k").contains("Next up    the edge of the slide")
 }
 
+test "both gauges follow the stage" {
+  var game = game_on([(:olivine, 0), (:olivine, 0), (:olivine, 4)])
+  screen = play(edit game, "lllxx")
+  expect screen.contains("Underfoot  olivine      z ← ▆▆▆▆▆▆▆▆▆▆▂▂▂▂__▂▂[▂▂]▆▆▆▆▆▆▆▆▆▆▆▆▆▆▆▆▆▆ → x")
+  expect screen.contains("Next right olivine      z ← ▆▆▆▆▆▆▆▆▆▆▆▆▆▆▆▆▆▆[▂▂]▂▂__▂▂▂▂▆▆▆▆▆▆▆▆▆▆ → x")
+}
+
+test "a hint names the key that turns the right way" {
+  expect screen_after("t").contains("From here, press x 1 time.")
+}
+
+test "a hint outlasts any step and a refused turn, and moves nothing" {
+  var game = game_on([(:olivine, 2), (:olivine, 5)])
+  expect play(edit game, "l") succeeds
+  before = game.crossing
+  expect play(edit game, "t") succeeds
+  leg = game.hint
+  expect leg is not none and game.crossing.pose == before.pose and game.crossing.turns == 0
+  expect play(edit game, "jkhlz").contains("won't turn further") and game.hint == leg
+}
+
 test "a hint stays until the stage turns, and is counted" {
   var game = game_on([(:olivine, 0), (:olivine, 14)])
   screen = play(edit game, "tll")
@@ -135,6 +158,23 @@ test "Shift dashes onto the next grain, or up to it if it's bright" {
   expect play(edit game, "L").contains("Too bright") and game.crossing.pose.spot.x == 4
   expect play(edit game, "K").contains("That's the edge") and game.crossing.pose.spot.y == 0
   expect play(edit game, "XXXZLLL").contains("Across in 4 turns")
+}
+
+test "a dash goes in each direction, by a letter or an arrow" {
+  (letter, arrow, x, y) =
+    each(("H", "D", 0, 18), ("J", "B", 5, 35), ("K", "A", 5, 0), ("L", "C", 77, 18))
+  var game = game_on([])
+  expect play(edit game, "lllll{each(letter, "\x1b[1;2{arrow}")}") succeeds
+  expect game.crossing.pose.spot == slice.Spot { x, y }
+}
+
+test "the mote blinks" {
+  var game = game_on([]), session = ui.Session.new((80, 24))
+  lit = frame_of(edit session, edit game, :shaded).runs()
+  session.advance(400ms)
+  expect frame_of(edit session, edit game, :shaded).runs() != lit
+  session.advance(400ms)
+  expect frame_of(edit session, edit game, :shaded).runs() == lit
 }
 
 test "the help fits the screen, and three keys close it" {
