@@ -23,3 +23,14 @@ test "a slice has its rock's minerals, garnets and twins" {
 
   expect Set.of(grains.map(grain => (grain.id, grain.stripe))).size == grains.size
 }
+
+test "no step skips a stripe of a twin" (rock: Rock, seed: Int) {
+  ground = cut_by_seed(rock, seed)
+  for spot in slice.all_spots() {
+    grain = ground.grain_at(spot) else continue
+    for direction in [slice.Direction.right, :down] {
+      beside = ground.grain_at(spot.neighbor(direction) else continue) else continue
+      if beside.id == grain.id { expect (beside.stripe - grain.stripe).abs() <= 1 }
+    }
+  }
+}

@@ -49,7 +49,14 @@ pub fn Slice.bare() -> Slice { Slice { ground: List.filled(width * height, none)
 
 pub fn Slice.grain_at(self, spot: Spot) -> Grain? { @ground[spot.index()] }
 
-pub fn Slice.lay(edit self, spot: Spot, grain: Grain) { @ground[spot.index()] = grain }
+pub fn Slice.lay(edit self, spot: Spot, grain: Grain) {
+  // No two spots share their ground.
+  claim every other: Spot {
+    @grain_at(other) == if other == spot { some(grain) } else { (old self).grain_at(other) }
+  }
+
+  @ground[spot.index()] = grain
+}
 
 // Returns the first spot in this direction that's on another grain or stripe, or on glass.
 pub fn Slice.next_border(self, from: Spot, direction: Direction) -> Spot? {

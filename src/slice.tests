@@ -1,4 +1,4 @@
-import ./samples { bands }
+import ./samples { bands, jumbled }
 
 fn pose_at(x: Column, angle: Angle) -> Pose { Pose { spot: Spot { x, y: 18 }, angle } }
 
@@ -35,4 +35,17 @@ test "a way across has no refused move, and reaches the far edge" {
   expect not Slice.bare().is_way_across(start, straight[1..])
   expect not olivine.is_way_across(start, straight)
   expect olivine.is_way_across(start, [Move.turn(:clockwise)] + straight)
+}
+
+test "a new extinction goes to every stripe of one crystal, and nowhere else" {
+  before = jumbled(:gabbro, 1)
+  twin = all_spots().filter_map(spot => before.grain_at(spot)).filter(grain => grain.stripe == 7)[0]
+  extinction = (twin.extinction + 5) % 18
+  var after = copy before
+  after.set_extinction(twin.id, extinction)
+  for spot in all_spots() {
+    expected = before.grain_at(spot)
+      .map(grain => if grain.id == twin.id { Grain { ..grain, extinction } } else { grain })
+    expect after.grain_at(spot) == expected
+  }
 }
