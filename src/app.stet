@@ -105,12 +105,6 @@ pub fn App.dash(edit self, direction: Direction) {
   first = @crossing.underfoot()
   loop {
     invariant @crossing.underfoot() == first and @crossing.pose.angle == old @crossing.pose.angle
-    invariant @slice_number == old @slice_number
-    invariant (old @notebook.specimens).is_prefix_of(@notebook.specimens)
-    invariant every specimen in @notebook.specimens {
-      (old @notebook.specimens).has(specimen)
-        or is_studying(old @slice_number, old @crossing, specimen)
-    }
 
     before = @crossing.pose
     @step(direction)

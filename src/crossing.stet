@@ -41,7 +41,6 @@ pub fn Crossing.is_across(self) -> Bool {
   claim result == (@pose.spot.x == slice.width - 1)
   claim if result { @turns >= @fewest_turns }
 
-  proof slice.the_far_edge_needs_no_turns(@ground, @pose, @fewest_turns - @turns)
   @pose.spot.is_across()
 }
 

@@ -38,8 +38,8 @@ pub fn way_across(ground: Slice, from: Pose) -> List<Move>? {
 
       pose = layer[walked]
       walked += 1
-      proof a_key_is_across_with_its_poses(pose)
       if pose.spot.is_across() {
+        // No earlier layer got across.
         proof no_way_is_shorter(ground, from, arrivals, turns)
         return retrace(ground, arrivals, pose, proof_only(from))
       }

@@ -171,12 +171,3 @@ pub proof fn a_move_saves_only_its_own_turn(slice: Slice, pose: Pose, move: Move
     prove turns_in(longer.moves) >= turns
   }
 }
-
-pub proof fn the_far_edge_needs_no_turns(slice: Slice, pose: Pose, turns: Int) {
-  require needs_turns(slice, pose, turns)
-
-  claim if pose.spot.x == width - 1 { turns <= 0 }
-
-  stay = Way { moves: [] }
-  prove leads_across(slice, pose, stay.moves) == (pose.spot.x == width - 1)
-}

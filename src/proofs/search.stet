@@ -28,10 +28,6 @@ spec fn is_goal(at: Int) -> Bool {
   pose_of(at).spot.x == slice.width - 1
 }
 
-proof fn a_key_is_across_with_its_poses(pose: Pose) {
-  claim is_goal(key(pose)) == (pose.spot.x == slice.width - 1)
-}
-
 proof fn a_key_moves_with_its_poses(ground: Slice, pose: Pose, move: Move) {
   claim match ground.after(pose, move) {
     some(next) => key_after(ground, key(pose), move) == some(key(next))
@@ -53,9 +49,6 @@ proof fn keys_mirror_a_move(ground: Slice, pose: Pose, move: Move) {
 
   a_key_moves_with_its_poses(ground, pose, move)
   slice.a_move_can_be_taken_back(ground, pose, move)
-  if ground.after(pose, move) is some(next) {
-    a_key_moves_with_its_poses(ground, next, slice.opposite(move))
-  }
 }
 
 proof fn same_key_same_ways(ground: Slice, a: Pose, b: Pose, moves: [Move]) {
@@ -64,10 +57,7 @@ proof fn same_key_same_ways(ground: Slice, a: Pose, b: Pose, moves: [Move]) {
   claim leads_across(ground, b, moves)
 
   move = moves.first() else :step(:left)
-  a_key_is_across_with_its_poses(a)
   a_key_moves_with_its_poses(ground, a, move)
-  a_key_is_across_with_its_poses(b)
-  a_key_moves_with_its_poses(ground, b, move)
   if moves.size > 0
       and ground.after(a, move) is some(next_a)
       and ground.after(b, move) is some(next_b) {
@@ -197,12 +187,10 @@ proof fn a_way_leaves_what_is_done(
   claim turns_to(arrivals, key(pose)) + turns_in(moves) >= turns
 
   move = moves.first() else :step(:left)
-  a_key_is_across_with_its_poses(pose)
   a_key_moves_with_its_poses(ground, pose, move)
   if turns_to(arrivals, key(pose)) < turns
       and moves.size > 0
       and ground.after(pose, move) is some(next) {
-    prove is_tried(ground, arrivals, key(pose), move)
     a_way_leaves_what_is_done(ground, arrivals, turns, next, moves[1..])
   }
 }
