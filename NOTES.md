@@ -4,6 +4,7 @@
 - Should the notebook outlive the program? The spec names no file, so nothing is saved, and the notebook lasts for one sitting.
 - How do twins make "alternating stairs"? If a twin had just two dark angles, the angle that lets you step from one stripe to the next would open them all. So the stripes alternate between two angles, and each pair is also one notch further on than the last. You have to turn and step by turns.
 - Should the picture spin with the stage? The mote rides on the stage, so the picture stays put, the arrow keys keep their meaning, and only the light changes.
+- Should a slice that's much easier than its rock's target be thrown away? The spec asks only for a way across, and making it again would change what some seeds give, so it's kept. README.md has the range of par.
 
 ## Rules that must always hold
 1. I only ever stand on something dark or dim.
@@ -19,6 +20,8 @@
 - The mote steps in four directions. Grains that touch only at a corner aren't neighbors.
 - Quartz is dim for 15° on each side of dark, muscovite and calcite for 5°, and the rest for 10°.
 - Every notch counts as a turn, on glass and garnet too. A refused one doesn't.
+- A refused move still gets a message, and the second gauge looks the way of the last step that was tried, even a refused one.
+- With 16 colors or none, the mote and a hint's trail each take a whole character, so at the smallest size they hide the other spot in it.
 - Starting a slice again resets its turns and hints, and keeps the notebook.
 - A hint lasts until the stage turns. Hints are counted in the result, and cost nothing else.
 - A twin counts as one grain in the notebook, however many of its stripes are studied.
