@@ -151,6 +151,14 @@ test "a hint stays until the stage turns, and is counted" {
   expect play(edit game, "r").contains("turns 0") and game.hint is none and game.hints_taken == 0
 }
 
+test "a hint stops saying to turn here once the mote has walked off" {
+  var game = game_on([(:olivine, 0), (:garnet, 0), (:olivine, 8)])
+  expect play(edit game, "llllt").contains("From here, press x 6 times.")
+  expect play(edit game, "hhh").contains("Follow the trail, and at its end press x 6 times.")
+  expect game.hint?.trail == [slice.Spot { x: 4, y: 18 }]
+  expect play(edit game, "lll").contains("From here, press x 6 times.")
+}
+
 test "Shift dashes onto the next grain, or up to it if it's bright" {
   var game = game_on([(:olivine, 0), (:olivine, 1), (:olivine, 4)])
   expect play(edit game, "L\x1b[1;2C") succeeds
