@@ -30,6 +30,12 @@ pub fn jumbled(kind: Rock, seed: Int) -> Slice {
   ground
 }
 
+// A game on the first jumbled slice that can be crossed, counting up from this seed.
+pub fn jumbled_game(seed: Int) -> App {
+  first = Puzzle.of(jumbled(:gneiss, seed)) else return jumbled_game(seed + 1)
+  App.with_puzzle(7, 1, first)
+}
+
 pub fn game_on(kinds: [(Mineral, Phase)]) -> App {
   App.with_puzzle(7, 1, Puzzle.of(bands(kinds)) else panic("the bands can be crossed"))
 }

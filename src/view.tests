@@ -1,7 +1,8 @@
 // A Session runs the view with no terminal.
 import ./notebook
-import ./samples { game_on }
+import ./samples { game_on, jumbled_game }
 import ./screens
+import ./search
 
 const right = "\x1b[C"
 
@@ -157,6 +158,54 @@ test "a hint stops saying to turn here once the mote has walked off" {
   expect play(edit game, "hhh").contains("Follow the trail, and at its end press x 6 times.")
   expect game.hint?.trail == [slice.Spot { x: 4, y: 18 }]
   expect play(edit game, "lll").contains("From here, press x 6 times.")
+}
+
+// What a player may do next. Random steps alone would seldom reach a place to turn.
+type Whim = ask | walk_to_turn | step(Direction) | dash(Direction) | turn(slice.Spin)
+
+fn best_way(game: App) -> List<slice.Move> {
+  search.way_across(game.crossing.ground, game.crossing.pose) else panic("there's a way on")
+}
+
+fn act(edit game: App, whim: Whim) {
+  match whim {
+    :ask => game.take_hint()
+    :step(direction) => game.step(direction)
+    :dash(direction) => game.dash(direction)
+    :turn(spin) => game.turn(spin)
+    :walk_to_turn => for move in best_way(game) {
+      :step(direction) = move else return
+      game.step(direction)
+    }
+  }
+}
+
+// Returns the keys that a screen tells the player to press now, if it does.
+fn keys_advised(screen: Str) -> Text? {
+  [key, count, ..] =
+    (try screen.cut_text("From here, press ").1).words().list() else panic("no key")
+  key.repeat(count.to_int() else panic("no count"))
+}
+
+// Each turn has to be allowed, and to leave one fewer to make.
+fn expect_good_advice(take game: App, keys: Str) {
+  (made, needed) = (game.crossing.turns, search.turn_count(best_way(game)))
+  advised = keys.count("x") + keys.count("z")
+  _ = play(edit game, keys)
+  expect game.crossing.turns == made + advised
+  expect search.turn_count(best_way(game)) == needed - advised
+}
+
+test "wherever the mote has wandered, doing what a hint says wastes no turn" (
+  seed: u8,
+  whims: [Whim; 8],
+) {
+  set_time_limit(120s)
+  var game = jumbled_game(seed)
+  for whim in [Whim.walk_to_turn, :ask] + copy whims[..] {
+    act(edit game, whim)
+    if keys_advised(play(edit game, "")) is some(keys) { expect_good_advice(game, keys) }
+  }
 }
 
 test "Shift dashes onto the next grain, or up to it if it's bright" {
