@@ -5,13 +5,16 @@ import ./slice { Spin, Spot }
 
 pub data Turns { spin: Spin, count: Size }
 
-// `turns` is none if the trail leads all the way across.
-pub data Hint { trail: List<Spot>, turns: Turns? }
+// The trail begins where the hint was taken, so there's always an end to come back to. `turns` is
+// none if it leads all the way across.
+pub data Hint { trail: List<Spot>, turns: Turns? } where not trail.is_empty()
+
+pub fn Hint.end(self) -> Spot { @trail[@trail.size - 1] }
 
 pub fn next_leg(crossing: Crossing) -> Hint {
   way = search.way_across(crossing.ground, crossing.pose) else panic("there's always a way on")
   steps = way.find_where(move => move is :turn(_)) else way.size
-  trail = crossing.ground.spots_along(crossing.pose, way[..steps])
+  trail = [crossing.pose.spot] + crossing.ground.spots_along(crossing.pose, way[..steps])
   rest = way[steps..]
   some(:turn(spin)) = rest.first() else return Hint { trail, turns: none }
   count = rest.find_where(move => move != :turn(spin)) else rest.size

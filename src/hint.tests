@@ -4,7 +4,8 @@ import ./rock { Rock }
 import ./slice { Direction }
 
 fn follow(edit crossing: Crossing, leg: Hint) {
-  for spot in leg.trail {
+  expect leg.trail[0] == crossing.pose.spot
+  for spot in leg.trail[1..] {
     direction = Direction.all.first_where(each_way => crossing.pose.spot.neighbor(each_way) == spot)
       else panic("the trail has a gap")
     expect crossing.attempt(:step(direction))

@@ -7,7 +7,7 @@ import ./gauge
 import ./hint { Hint }
 import ./optics
 import ./pages
-import ./slice { Direction, Pose }
+import ./slice { Direction, Pose, Spot }
 
 const blink = 400ms
 const spin_time = 200ms  // for each notch
@@ -145,18 +145,18 @@ fn notice_text(notice: Notice) -> Text {
 
 fn advice_line(game: App) {
   if game.hint is some(leg) and not game.crossing.is_across() {
-    return ui.label(" {hint_text(leg)}", style: Style { color: :green })
+    return ui.label(" {hint_text(leg, game.crossing.pose.spot)}", style: Style { color: :green })
   }
 
   keys = "arrows walk · z x turn · n notebook · t hint · r restart · ? help · q quit"
   ui.label(" {keys}", style: Style { dim: true })
 }
 
-fn hint_text(leg: Hint) -> Text {
+fn hint_text(leg: Hint, mote: Spot) -> Text {
   turns = leg.turns else return "Follow the trail all the way across."
   key = if turns.spin == :clockwise { "x" } else { "z" }
   presses = "press {key} {turns.count.with_noun("time", "times")}"
-  if leg.trail.is_empty() {
+  if mote == leg.end() {
     "From here, {presses}."
   } else {
     "Follow the trail, and at its end {presses}."
