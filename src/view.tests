@@ -1,5 +1,6 @@
 // A Session runs the view with no terminal.
 import ./notebook
+import ./puzzle { Puzzle }
 import ./samples { game_on, jumbled_game }
 import ./screens
 import ./search
@@ -158,6 +159,21 @@ test "a hint stops saying to turn here once the mote has walked off" {
   expect play(edit game, "hhh").contains("Follow the trail, and at its end press x 6 times.")
   expect game.hint?.trail == [slice.Spot { x: 4, y: 18 }]
   expect play(edit game, "lll").contains("From here, press x 6 times.")
+}
+
+test "a hint says which way to step when the mote's character hides the end of its trail" {
+  // The mote starts in the upper half of a character. The only place to turn is the lower half.
+  var ground = samples.bands([(:olivine, 0), (:olivine, 8)])
+  for x in [1, 2] {
+    ground.lay(slice.Spot { x, y: 19 }, optics.Grain { id: 2, mineral: :garnet, extinction: 0 })
+  }
+
+  var game = App.with_puzzle(7, 1, Puzzle.of(ground) else panic("the garnet leads across"))
+  var session = ui.Session.new((80, 24))
+  session.send_keys("llt")
+  screen = frame_of(edit session, edit game, :stencil).text()
+  expect screen.contains("Step down, and then press x 6 times.")
+  expect play(edit game, "j").contains("From here, press x 6 times.")
 }
 
 // What a player may do next. Random steps alone would seldom reach a place to turn.
