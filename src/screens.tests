@@ -68,6 +68,12 @@ fn patches_of(frame: Frame, truth: Truth) -> List<Patch> {
   patches
 }
 
+// Returns the character that stands for this spot.
+pub fn glyph_at(frame: Frame, truth: Truth, spot: Spot) -> Char {
+  patches_of(frame, truth).first_where(patch => patch.upper == spot or patch.lower == spot)?.glyph
+    else panic("the spot is off the screen")
+}
+
 // Returns the color of each half of each character.
 fn dots_of(frame: Frame, truth: Truth) -> List<(Spot, Color)> {
   patches = patches_of(frame, truth)

@@ -198,9 +198,18 @@ fn act(edit game: App, whim: Whim) {
 
 // Returns the keys that a screen tells the player to press now, if it does.
 fn keys_advised(screen: Str) -> Text? {
-  [key, count, ..] =
-    (try screen.cut_text("From here, press ").1).words().list() else panic("no key")
-  key.repeat(count.to_int() else panic("no count"))
+  (lead, rest) = (try screen.lines().last()).cut_text("press ")
+  step = match lead.trim() {
+    "From here," => ""
+    "Step left, and then" => "h"
+    "Step down, and then" => "j"
+    "Step up, and then" => "k"
+    "Step right, and then" => "l"
+    else => return none
+  }
+
+  [key, count, ..] = (try rest).words().list() else panic("it names no key")
+  step + key.repeat(count.to_int() else panic("it gives no count"))
 }
 
 // Each turn has to be allowed, and to leave one fewer to make.
@@ -212,7 +221,7 @@ fn expect_good_advice(take game: App, keys: Str) {
   expect search.turn_count(best_way(game)) == needed - advised
 }
 
-test "wherever the mote has wandered, doing what a hint says wastes no turn" (
+test "wherever the mote has wandered, a hint shows where to turn or says how, and wastes no turn" (
   seed: u8,
   whims: [Whim; 8],
 ) {
@@ -220,7 +229,13 @@ test "wherever the mote has wandered, doing what a hint says wastes no turn" (
   var game = jumbled_game(seed)
   for whim in [Whim.walk_to_turn, :ask] + copy whims[..] {
     act(edit game, whim)
-    if keys_advised(play(edit game, "")) is some(keys) { expect_good_advice(game, keys) }
+    var session = ui.Session.new((80, 24))
+    frame = frame_of(edit session, edit game, :stencil)
+    if keys_advised(frame.text()) is some(keys) {
+      expect_good_advice(game, keys)
+    } else if game.hint is some(leg) and leg.turns is not none and not game.crossing.is_across() {
+      expect screens.glyph_at(frame, screens.truth_of(game), leg.end()) == '*'
+    }
   }
 }
 
