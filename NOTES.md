@@ -21,7 +21,7 @@
 - Quartz is dim for 15° on each side of dark, muscovite and calcite for 5°, and the rest for 10°.
 - Every notch counts as a turn, on glass and garnet too. A refused one doesn't.
 - A refused move still gets a message, and the second gauge looks the way of the last step that was tried, even a refused one.
-- With 16 colors or none, the mote and a hint's trail each take a whole character, so at the smallest size they hide the other spot in it.
+- With 16 colors or none, the mote and a hint's trail each take a whole character, so at the smallest size they hide the other spot in it. A hint therefore says the last step before a turn in words.
 - Starting a slice again resets its turns and hints, and keeps the notebook.
 - A hint lasts until the stage turns, and says "From here" only while the mote is at the end of its trail. Every press of `t` is counted in the result, and costs nothing else.
 - A twin counts as one grain in the notebook, however many of its stripes are studied.

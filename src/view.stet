@@ -156,11 +156,14 @@ fn hint_text(leg: Hint, mote: Spot) -> Text {
   turns = leg.turns else return "Follow the trail all the way across."
   key = if turns.spin == :clockwise { "x" } else { "z" }
   presses = "press {key} {turns.count.with_noun("time", "times")}"
-  if mote == leg.end() {
-    "From here, {presses}."
-  } else {
-    "Follow the trail, and at its end {presses}."
+  if mote == leg.end() { return "From here, {presses}." }
+
+  // In a stencil, the mote's character may hide the last spot of the trail.
+  if Direction.all.first_where(way => mote.neighbor(way) == leg.end()) is some(last_step) {
+    return "Step {last_step}, and then {presses}."
   }
+
+  "Follow the trail, and at its end {presses}."
 }
 
 fn result_text(game: App) -> Text {
