@@ -277,6 +277,13 @@ test "a discovery stays on the screen as the mote walks on, but a refusal doesn'
   expect not screen_after("lx").contains("Too bright")
 }
 
+test "the news of a sketch isn't pinned on the grain that the mote walks onto next" {
+  var game = game_on([(:olivine, 0), (:quartz, 2)])
+  screen = play(edit game, "lll")
+  expect game.notebook.grains_studied(:quartz) == 0
+  expect screen.contains("sketch") and not screen.contains("this dark grain")
+}
+
 test "the stage spins by itself only after a crossing, and that costs no turns" {
   var game = game_on([]), session = ui.Session.new((80, 24))
   session.advance(1s)
