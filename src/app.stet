@@ -44,6 +44,14 @@ pub type App {
     }
   }
 
+  // The game says that it sketches the grain underfoot only where the notebook gained an entry.
+  claim every method {
+    if @notice == :sketched {
+      @notebook.specimens.size > old @notebook.specimens.size
+        or old @notice == :sketched and @crossing.pose == old @crossing.pose
+    }
+  }
+
 spec fn is_studying(slice_number: Int, crossing: Crossing, specimen: Specimen) -> Bool {
   crossing.ground.grain_at(crossing.pose.spot) is some(grain)
     and grain.light(crossing.pose.angle) == :dark
