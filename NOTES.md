@@ -24,6 +24,7 @@
 - With 16 colors or none, the mote and a hint's trail each take a whole character, so at the smallest size they hide the other spot in it. A hint therefore says the last step before a turn in words.
 - Starting a slice again resets its turns and hints, and keeps the notebook.
 - A hint lasts until the stage turns, and says "From here" only while the mote is at the end of its trail. Every press of `t` is counted in the result, and costs nothing else.
+- The news of a sketch or a name stays up as the mote moves on, until there's other news or a refusal.
 - A twin counts as one grain in the notebook, however many of its stripes are studied.
 - After the sixth rock, the rocks come round again in new slices, without end.
 - A slice depends only on the seed and its number, and not on the terminal's size.

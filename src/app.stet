@@ -16,6 +16,7 @@ pub type Notice =
   | edge_of_slide
   | turn_refused
   | sketched
+  | sketched_earlier
   | recognized(Mineral)
 
 pub type Page = notebook | help
@@ -143,7 +144,12 @@ pub fn App.take_hint(edit self) {
 // Enters the grain underfoot in the notebook, and returns what there is to say about that.
 fn App.study(edit self) -> Notice {
   // A discovery stays on the screen while the mote moves on, or a held key would hide it at once.
-  no_news = if @notice is :sketched | :recognized(_) { @notice } else { :quiet }
+  no_news: Notice = match @notice {
+    :sketched | :sketched_earlier => :sketched_earlier
+    :recognized(_) => @notice
+    else => :quiet
+  }
+
   grain = @crossing.underfoot() else return no_news
   was_known = @notebook.recognizes(grain.mineral)
   is_new = @notebook.observe(@slice_number, grain, @crossing.pose.angle)

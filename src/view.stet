@@ -126,9 +126,9 @@ fn notice_line(game: App) {
 }
 
 table notice_color(notice: Notice) -> tui.Color {
-  :welcome or :quiet                             => :usual
-  :too_bright or :edge_of_slide or :turn_refused => :yellow
-  :sketched or :recognized(_)                    => :cyan
+  :welcome or :quiet                               => :usual
+  :too_bright or :edge_of_slide or :turn_refused   => :yellow
+  :sketched or :sketched_earlier or :recognized(_) => :cyan
 }
 
 fn notice_text(notice: Notice) -> Text {
@@ -139,6 +139,7 @@ fn notice_text(notice: Notice) -> Text {
     :edge_of_slide => "That's the edge of the slide."
     :turn_refused => "The stage won't turn further: your own grain would be too bright."
     :sketched => "You sketch this dark grain in your notebook. One more like it will name it."
+    :sketched_earlier => "You've sketched a mineral. A second dark grain of it will name it."
     :recognized(mineral) => "You recognize {mineral}! Press n to read your notes."
   }
 }

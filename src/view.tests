@@ -145,7 +145,7 @@ test "a hint stays until the stage turns, and is counted" {
   var game = game_on([(:olivine, 0), (:olivine, 14)])
   expect play(edit game, "t").contains("Follow the trail, and at its end press z 2 times.")
   screen = play(edit game, "ll")
-  expect screen.contains("You sketch") and screen.contains("From here, press z 2 times.")
+  expect screen.contains("You've sketched") and screen.contains("From here, press z 2 times.")
   expect play(edit game, "t").contains("From here, press z 2 times.")
   expect not play(edit game, "z").contains("press z") and game.hint is none
   expect play(edit game, "zt").contains("Follow the trail all the way across.")
