@@ -54,6 +54,13 @@ test "a finished crossing is scored, and can't be moved" {
   expect screen_after("xxx{"l".repeat(77)}").contains("Across in 3 turns, 2 over par!")
 }
 
+test "a long result still has room to say how to go on" {
+  var game = game_on([(:garnet, 0), (:olivine, 7), (:garnet, 0), (:olivine, 14)])
+  screen = play(edit game, "ttxxxxxLLLxxxxxxxLLL")
+  expect screen.contains("Across in 12 turns, the fewest possible, with 2 hints!")
+  expect screen.contains("Enter for the next slice")
+}
+
 test "Enter brings the next slice, but only after a crossing" {
   expect screen_after("\r").contains("Slice 1:")
   var game = game_on([])
