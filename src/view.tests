@@ -246,6 +246,41 @@ test "wherever the mote has wandered, a hint shows where to turn or says how, an
   }
 }
 
+// A label that has no room ends in an ellipsis, which the game's own words never have.
+fn expect_nothing_cut(take game: App) {
+  for keys in ["", "n", "n?"] { expect not play(edit game, keys).contains("…") }
+}
+
+test "no words are cut off at 80 by 24, from the first key to the result" (
+  mineral: optics.Mineral,
+  whims: [Whim; 4],
+  full_turns: u8,
+  hints: u8,
+) {
+  set_time_limit(120s)
+  var game = game_on([(mineral, 0), (mineral, 0), (:garnet, 0), (:calcite, 9), (:calcite, 11)])
+  for _ in 0..Int(full_turns) * optics.full_turn { game.turn(:clockwise) }
+  for whim in whims {
+    act(edit game, whim)
+    expect_nothing_cut(game)
+  }
+
+  // A hint is quickest to find from beside the far edge.
+  way = best_way(game)
+  for move in way.first_items(max(way.size - 1, 0)) {
+    match move {
+      :step(direction) => game.step(direction)
+      :turn(spin) => game.turn(spin)
+    }
+  }
+
+  for _ in 0..hints { game.take_hint() }
+  expect_nothing_cut(game)
+  game.step(:right)
+  expect game.crossing.is_across()
+  expect_nothing_cut(game)
+}
+
 test "Shift dashes onto the next grain, or up to it if it's bright" {
   var game = game_on([(:olivine, 0), (:olivine, 1), (:olivine, 4)])
   expect play(edit game, "L\x1b[1;2C") succeeds
