@@ -145,7 +145,11 @@ fn notice_text(notice: Notice) -> Text {
 }
 
 fn advice_line(game: App) {
-  if game.hint is some(leg) and not game.crossing.is_across() {
+  if game.crossing.is_across() {
+    return ui.label(" Enter for the next slice · n notebook · r restart · ? help · q quit")
+  }
+
+  if game.hint is some(leg) {
     return ui.label(" {hint_text(leg, game.crossing.pose.spot)}", style: Style { color: :green })
   }
 
@@ -177,5 +181,5 @@ fn result_text(game: App) -> Text {
     ", with {game.hints_taken.with_noun("hint", "hints")}"
   }
 
-  "Across in {turns}, {verdict}{help}! Enter for the next slice."
+  "Across in {turns}, {verdict}{help}!"
 }
