@@ -21,9 +21,13 @@ pub type Notice =
 
 pub type Page = notebook | help
 
+// The command line takes this type too, so any slice that's played can be asked for again.
+const last_slice = 4_000_000_000
+pub type SliceNumber = Int where 1 <= it <= last_slice
+
 pub type App {
   pub readonly seed: Int,
-  pub readonly slice_number: Int,
+  pub readonly slice_number: SliceNumber,
   pub readonly crossing: Crossing,
   pub readonly notice: Notice = :welcome,
   pub readonly notebook: Notebook = Notebook.new(),
@@ -83,11 +87,11 @@ fn puzzle_of(seed: Int, slice_number: Int) -> Puzzle {
   puzzle.generate(rock_of(slice_number), edit rng)
 }
 
-pub fn App.new(seed: Int, slice_number: Int) -> App {
+pub fn App.new(seed: Int, slice_number: SliceNumber) -> App {
   App.with_puzzle(seed, slice_number, puzzle_of(seed, slice_number))
 }
 
-pub fn App.with_puzzle(seed: Int, slice_number: Int, take first: Puzzle) -> App {
+pub fn App.with_puzzle(seed: Int, slice_number: SliceNumber, take first: Puzzle) -> App {
   claim result.notebook.specimens.is_empty()
 
   App { seed, slice_number, crossing: Crossing.new(first), puzzle: first }

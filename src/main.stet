@@ -6,12 +6,9 @@ import io
 import screen_io { ScreenIo }
 import terminal
 import extra/term_ui as ui
-import ./app { App }
+import ./app { App, SliceNumber }
 import ./eyepiece { Look }
 import ./view
-
-// The upper limit only leaves room to count on.
-type SliceNumber = Int where 1 <= it <= 4_000_000_000
 
 // Cross a slice of rock under a polarizing microscope, walking only on dark grains.
 data Options {
