@@ -26,6 +26,6 @@
 - A hint lasts until the stage turns, and says "From here" only while the mote is at the end of its trail. Every press of `t` is counted in the result, and costs nothing else.
 - The news of a sketch or a name stays up as the mote moves on, until there's other news or a refusal.
 - A twin counts as one grain in the notebook, however many of its stripes are studied.
-- After the sixth rock, the rocks come round again in new slices, without end.
+- After the sixth rock, the rocks come round again in new slices. Slice 4,000,000,000 is the highest, and slice 1 follows it.
 - A slice depends only on the seed and its number, and not on the terminal's size.
 - `q` closes an open page, and otherwise quits at once with code 0. Ctrl-C exits with 130.

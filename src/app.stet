@@ -171,7 +171,7 @@ pub fn App.restart(edit self) {
 // Does nothing until this slice has been crossed.
 pub fn App.next_slice(edit self) {
   if not @crossing.is_across() { return }
-  @slice_number += 1
+  @slice_number = if @slice_number == last_slice { 1 } else { @slice_number + 1 }
   @puzzle = puzzle_of(@seed, @slice_number)
   @restart()
 }
