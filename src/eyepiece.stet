@@ -94,6 +94,16 @@ fn cell(scene: Scene, upper: Spot, lower: Spot) -> (Str, Style) {
     }
   }
 
+  // What's filled in is light and the rest is black, and not the other way round.
+  claim if scene.look == :stencil
+      and not is_covered(scene, upper)
+      and not is_covered(scene, lower) {
+    style = result.1
+    style == Style { color: style.color, background: :black }
+      and (is_footing(scene, upper) or is_true_shade(scene, upper, style.color))
+      and (is_footing(scene, lower) or is_true_shade(scene, lower, style.color))
+  }
+
   if scene.look == :stencil { return stencil_cell(scene, upper, lower) }
   ("▀", Style { color: dot_color(scene, upper), background: dot_color(scene, lower) })
 }

@@ -140,6 +140,7 @@ pub fn expect_stencil(frame: Frame, truth: Truth) {
 
       // Ink that's rounded to the background's color would look blank.
       expect patch.style.color is :usual or patch.style.color != patch.style.background
+      expect patch.style.background is :usual | :black and not patch.style.reverse
     }
   }
 }
