@@ -37,6 +37,9 @@ pub type App {
   pub open_page: Page? = none,
   puzzle: Puzzle,
 }
+  // A trail is drawn over the picture, so it must never lie on a bright grain.
+  claim if @hint is some(leg) { hint.is_walkable(leg, @crossing) }
+
   // The notebook never loses an entry, even to a restart or to the next slice.
   claim every method { (old @notebook.specimens).is_prefix_of(@notebook.specimens) }
 

@@ -1,7 +1,7 @@
 // The next leg of a best way across: a walk, and then some turns in one direction.
 import ./crossing { Crossing }
 import ./search
-import ./slice { Spin, Spot }
+import ./slice { Pose, Spin, Spot }
 
 pub data Turns { spin: Spin, count: Size }
 
@@ -11,7 +11,15 @@ pub data Hint { trail: List<Spot>, turns: Turns? } where not trail.is_empty()
 
 pub fn Hint.end(self) -> Spot { @trail[@trail.size - 1] }
 
+pub spec fn is_walkable(leg: Hint, crossing: Crossing) -> Bool {
+  every spot in leg.trail {
+    crossing.ground.can_stand(Pose { spot, angle: crossing.pose.angle })
+  }
+}
+
 pub fn next_leg(crossing: Crossing) -> Hint {
+  claim is_walkable(result, crossing)
+
   way = search.way_across(crossing.ground, crossing.pose) else panic("there's always a way on")
   steps = way.find_where(move => move is :turn(_)) else way.size
   trail = [crossing.pose.spot] + crossing.ground.spots_along(crossing.pose, way[..steps])

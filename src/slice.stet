@@ -131,8 +131,17 @@ pub fn Slice.is_way_across(self, from: Pose, moves: [Move]) -> Bool {
 
 // Returns the spot after each of these moves, which all have to be allowed.
 pub fn Slice.spots_along(self, from: Pose, moves: [Move]) -> List<Spot> {
+  claim if moves.all(move => move is :step(_)) {
+    every spot in result { @can_stand(Pose { spot, angle: from.angle }) }
+  }
+
   var pose = from, spots = List<Spot>()
   for move in moves {
+    invariant if moves.all(other => other is :step(_)) {
+      pose.angle == from.angle
+        and every spot in spots { @can_stand(Pose { spot, angle: from.angle }) }
+    }
+
     pose = @after(pose, move) else panic("the moves are allowed")
     spots.push(pose.spot)
   }
