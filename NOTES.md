@@ -4,7 +4,10 @@
 - Should the notebook outlive the program? The spec names no file, so nothing is saved, and the notebook lasts for one sitting.
 - How do twins make "alternating stairs"? If a twin had just two dark angles, the angle that lets you step from one stripe to the next would open them all. So the stripes alternate between two angles, and each pair is also one notch further on than the last. You have to turn and step by turns.
 - Should the picture spin with the stage? The mote rides on the stage, so the picture stays put, the arrow keys keep their meaning, and only the light changes.
-- Should a slice that's much easier than its rock's target be thrown away? The spec asks only for a way across, and making it again would change what some seeds give, so it's kept. README.md has the range of par.
+- Should a slice that's much easier than its rock's target be thrown away? The spec asks only for a way across, and making it again would change what some seeds give, so it's kept. README.md has the range of par. `--seed 644 --slice 4` has a par of 11, for a target of 26.
+- Should the pieces of one crystal count as separate grains in the notebook? Another crystal often cuts one in two, on most slices of the first four rocks. The pieces look like two grains, but count once, so standing on both doesn't name the mineral. They could each get an id, which would change what seeds give.
+- Should a terminal with no color be taken to have a dark background? With NO_COLOR, bright grains are filled in with the terminal's own ink. On a light background that makes them the dark ones, against rule 5, and only README.md says that filled in means bright. The game could say so itself, or take an option to swap them.
+- Should the lines under the slice be laid out again for a narrow screen? Below 80 columns they and the notebook's entries are just cut off. Below about 50, that takes a gauge's present reading and the end of a hint.
 
 ## Rules that must always hold
 1. I only ever stand on something dark or dim.
@@ -25,7 +28,7 @@
 - Starting a slice again resets its turns and hints, and keeps the notebook.
 - A hint lasts until the stage turns, and says "From here" only while the mote is at the end of its trail. Every press of `t` is counted in the result, and costs nothing else.
 - The news of a sketch or a name stays up as the mote moves on, until there's other news or a refusal.
-- A twin counts as one grain in the notebook, however many of its stripes are studied.
+- A crystal counts as one grain in the notebook, however many of its stripes or pieces are studied.
 - After the sixth rock, the rocks come round again in new slices. Slice 4,000,000,000 is the highest, and slice 1 follows it.
 - A slice depends only on the seed and its number, and not on the terminal's size.
 - `q` closes an open page, and otherwise quits at once with code 0. Ctrl-C exits with 130.
