@@ -18,3 +18,36 @@ test "after the sixth rock, the first comes round again in a new slice" {
   (first, seventh) = (App.new(11, 1), App.new(11, 7))
   expect seventh.rock() == first.rock() and seventh.crossing.ground != first.crossing.ground
 }
+
+// A number that changes if any spot does.
+fn fingerprint(ground: slice.Slice) -> Int {
+  var sum = 0
+  for spot in slice.all_spots() {
+    words = if ground.grain_at(spot) is some(grain) {
+      "{grain.id} {grain.mineral} {grain.extinction} {grain.stripe};"
+    } else {
+      "glass;"
+    }
+
+    for byte in words.bytes { sum = (sum * 257 + byte) % 1_000_000_007 }
+  }
+
+  sum
+}
+
+// Players pass seeds on. The last two slices are as far from their targets as any may be.
+test "seeds give the slices that they always have, spot for spot" {
+  set_time_limit(120s)
+  (seed, slice_number, par, known) = each(
+    (7, 1, 8, 677717467),
+    (7, 2, 14, 644445779),
+    (7, 3, 20, 253061723),
+    (7, 4, 26, 415349898),
+    (7, 5, 34, 432466484),
+    (7, 6, 42, 785042546),
+    (24, 4, 24, 404429510),
+    (49, 6, 44, 858617422),
+  )
+  crossing = App.new(seed, slice_number).crossing
+  expect crossing.fewest_turns == par and fingerprint(crossing.ground) == known
+}
