@@ -1,4 +1,5 @@
 import random
+import ./app { App }
 import ./puzzle
 import ./rock { Rock }
 import ./slice { Direction }
@@ -19,6 +20,16 @@ test "following the hints crosses each rock at par" {
   set_time_limit(120s)
   var rng = random.new(2)
   var crossing = Crossing.new(puzzle.generate(each(Rock.all), edit rng))
+  while not crossing.is_across() { follow(edit crossing, next_leg(crossing)) }
+  expect crossing.turns == crossing.fewest_turns
+}
+
+// The generator's first try at each of these misses its target. The last is too hard.
+test "a slice that's hard to tune is still within 2 of its target, and the hints cross it at par" {
+  set_time_limit(120s)
+  (seed, slice_number, target) = each((644, 4, 26), (0, 4, 26), (4, 5, 34), (160, 1, 8))
+  var crossing = App.new(seed, slice_number).crossing
+  expect target - 2 <= crossing.fewest_turns <= target + 2
   while not crossing.is_across() { follow(edit crossing, next_leg(crossing)) }
   expect crossing.turns == crossing.fewest_turns
 }
