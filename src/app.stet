@@ -60,6 +60,21 @@ pub type App {
     }
   }
 
+  // Every slice is as hard as it should be. `App.new` claims that of the first.
+  claim every method {
+    if is_on_target(old @slice_number, old @crossing, old @puzzle) {
+      is_on_target(@slice_number, @crossing, @puzzle)
+    }
+  }
+
+// Par is within 2 of the target, both now and after a restart. The targets are spelled out, so that
+// this also checks the table of rocks, and their order in later rounds.
+spec fn is_on_target(slice_number: SliceNumber, crossing: Crossing, puzzle: Puzzle) -> Bool {
+  target = [8, 14, 20, 26, 34, 42][(slice_number - 1) % 6]
+  (crossing.fewest_turns - target).abs() <= 2
+    and (slice.turns_in(puzzle.solution) - target).abs() <= 2
+}
+
 spec fn is_studying(slice_number: Int, crossing: Crossing, specimen: Specimen) -> Bool {
   crossing.ground.grain_at(crossing.pose.spot) is some(grain)
     and grain.light(crossing.pose.angle) == :dark
@@ -91,6 +106,8 @@ fn puzzle_of(seed: Int, slice_number: Int) -> Puzzle {
 }
 
 pub fn App.new(seed: Int, slice_number: SliceNumber) -> App {
+  claim is_on_target(slice_number, result.crossing, result.puzzle)
+
   App.with_puzzle(seed, slice_number, puzzle_of(seed, slice_number))
 }
 

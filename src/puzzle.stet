@@ -32,6 +32,8 @@ const rounds = 10
 // At first all of the crystals go dark together, which makes the slice easy to cross. They're then
 // given random angles one by one, and a change is kept only if the puzzle is no worse for it.
 pub fn generate(kind: Rock, edit rng: Rng) -> Puzzle {
+  claim (turns_in(result.solution) - kind.turns).abs() <= 2
+
   var best = easy_puzzle(kind, edit rng), ids = best.ground.crystal_ids()
   for _ in 0..rounds {
     rng.shuffle(edit ids)
