@@ -4,7 +4,6 @@
 - Should the notebook outlive the program? The spec names no file, so nothing is saved, and the notebook lasts for one sitting.
 - How do twins make "alternating stairs"? If a twin had just two dark angles, the angle that lets you step from one stripe to the next would open them all. So the stripes alternate between two angles, and each pair is also one notch further on than the last. You have to turn and step by turns.
 - Should the picture spin with the stage? The mote rides on the stage, so the picture stays put, the arrow keys keep their meaning, and only the light changes.
-- Should a slice that's much easier than its rock's target be thrown away? The spec asks only for a way across, and making it again would change what some seeds give, so it's kept. README.md has the range of par. `--seed 644 --slice 4` has a par of 11, for a target of 26.
 - Should the pieces of one crystal count as separate grains in the notebook? Another crystal often cuts one in two, on most slices of the first four rocks. The pieces look like two grains, but count once, so standing on both doesn't name the mineral. They could each get an id, which would change what seeds give.
 - Should a terminal with no color be taken to have a dark background? With NO_COLOR, bright grains are filled in with the terminal's own ink. On a light background that makes them the dark ones, against rule 5, and only README.md says that filled in means bright. The game could say so itself, or take an option to swap them.
 - Should the lines under the slice be laid out again for a narrow screen? Below 80 columns they and the notebook's entries are just cut off. Below about 50, that takes a gauge's present reading and the end of a hint.
@@ -13,7 +12,7 @@
 1. I only ever stand on something dark or dim.
 2. A turn is refused if it would make my own grain too bright, and for no other reason. A refused move changes nothing.
 3. A grain looks exactly the same after a quarter turn.
-4. Every slice has a way across, and nothing that I do can lose it.
+4. Every slice has a way across, and nothing that I do can lose it. Its par is its fewest turns, and is within 2 of its rock's target.
 5. The picture doesn't lie: whatever I can stand on is drawn darker than whatever I can't, apart from the mote and a hint's trail.
 6. A garnet is dark at every angle. Any other grain goes dark four times in a full turn.
 7. My notebook has only the minerals that I've studied, and never forgets one.

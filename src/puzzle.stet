@@ -26,14 +26,27 @@ pub fn Puzzle.of(take ground: Slice) -> Puzzle? {
 
 pub fn Puzzle.fewest_turns(self) -> Size { search.turn_count(@solution) }
 
+// How far par may be from the rock's target, either way.
+const par_tolerance = 2
+
+// Tuning can get stuck far from the target, so a slice that misses it is thrown away for another.
+pub fn generate(kind: Rock, edit rng: Rng) -> Puzzle {
+  claim (turns_in(result.solution) - kind.turns).abs() <= 2
+
+  loop {
+    puzzle = tuned_puzzle(kind, edit rng)
+    if puzzle.turns_off_target(kind) <= par_tolerance { return puzzle }
+  }
+}
+
+fn Puzzle.turns_off_target(self, kind: Rock) -> Int { (@fewest_turns() - kind.turns).abs() }
+
 // How many times each crystal is offered a new angle.
 const rounds = 10
 
 // At first all of the crystals go dark together, which makes the slice easy to cross. They're then
 // given random angles one by one, and a change is kept only if the puzzle is no worse for it.
-pub fn generate(kind: Rock, edit rng: Rng) -> Puzzle {
-  claim (turns_in(result.solution) - kind.turns).abs() <= 2
-
+fn tuned_puzzle(kind: Rock, edit rng: Rng) -> Puzzle {
   var best = easy_puzzle(kind, edit rng), ids = best.ground.crystal_ids()
   for _ in 0..rounds {
     rng.shuffle(edit ids)
@@ -61,5 +74,5 @@ fn merit(puzzle: Puzzle, kind: Rock) -> Int {
   grains = Set.of(spots.filter_map(spot => puzzle.ground.grain_at(spot)))
   stripes = min(grains.count(grain => grain.mineral == :plagioclase), optics.stripe_count)
   rest = if grains.any(grain => grain.mineral == :garnet) { 3 } else { 0 }
-  stripes + rest - (puzzle.fewest_turns() - kind.turns).abs()
+  stripes + rest - puzzle.turns_off_target(kind)
 }

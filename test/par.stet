@@ -1,5 +1,5 @@
-// Makes each kind of rock from several seeds, and checks that the usual par is the rock's target.
-// A single seed can fall far short. This prints the numbers in README.md, in a few minutes:
+// Makes each kind of rock from several seeds, and checks that the usual par is the rock's target,
+// and that none is more than 2 from it. This prints the numbers in README.md, in a few minutes:
 //
 //     stet build test/par.stet -o tmp/par && tmp/par 1000
 import cores
@@ -14,8 +14,9 @@ fn main() {
   for index, kind in Rock.all {
     pars = cores.map(seeds, seed => App.new(seed, index + 1).crossing.fewest_turns).sorted()
     (lowest, median, highest) = (pars[0], pars[seed_count / 2], pars[seed_count - 1])
-    close = pars.count(par => (par - kind.turns).abs() <= 2)
-    Console.print("{kind.title}: {lowest} to {highest}, and {close} within 2 of {kind.turns}")
+    exact = pars.count(par => par == kind.turns)
+    Console.print("{kind.title}: {lowest} to {highest}, and {exact} at exactly {kind.turns}")
+    if lowest < kind.turns - 2 or highest > kind.turns + 2 { panic("a par is off its target") }
     if median != kind.turns { panic("the median par is {median}") }
   }
 }
