@@ -366,3 +366,73 @@ test "the picture spins with the stage after a crossing, and has no trail" {
   expect frame.text().contains("stage 25°")
   screens.expect_full_color(frame, screens.Truth { ground: game.crossing.ground, pose })
 }
+
+fn play_on(size: (Int, Int), edit game: App, keys: Str, look: Look = :shaded) -> Text {
+  var session = ui.Session.new(size)
+  session.send_keys(keys)
+  frame_of(edit session, edit game, look).text()
+}
+
+// Joins up lines that were wrapped, leaving out a page's border and swatches.
+fn prose(screen: Str) -> Text {
+  screen.words().filter(word => word is not "│" | "┃" | "██████").join(" ")
+}
+
+// Returns the screen down to the picture's lower border, and the rest.
+fn split_screen(screen: Str) -> (Str, Str) {
+  (above, some(below)) = screen.cut_text("╯") else panic("the picture has no lower border")
+  (above, below)
+}
+
+test "at 40 by 24, the gauges, the keys and a hint can be read, and the slice stays put" {
+  var game = App.new(7, 1)
+  first = play_on((40, 24), edit game, "")
+  expect prose(first).contains("Underfoot glass z ← _________[_]_________ → x")
+  expect prose(first).contains("Next right unknown z ← ·········[▂]········· → x")
+  expect first.contains("Slice 1: Garnet gneiss")
+    and first.contains("? help")
+    and first.contains("q quit")
+
+  hinted = play_on((40, 24), edit game, "t")
+  expect prose(hinted).contains("Follow the trail, and at its end press x 2 times.")
+  expect split_screen(hinted).0 == split_screen(first).0
+}
+
+fn follow_best_way(edit game: App) {
+  for move in best_way(game) {
+    match move {
+      :step(direction) => game.step(direction)
+      :turn(spin) => game.turn(spin)
+    }
+  }
+}
+
+const page_down = "\x1b[6~"
+
+// Returns the screens that a player sees by opening a page and scrolling to its end.
+fn scroll_through(size: (Int, Int), take game: App, key: Str, look: Look = :shaded) -> List<Text> {
+  var session = ui.Session.new(size), seen = List<Text>()
+  session.send_keys(key)
+  loop {
+    screen = frame_of(edit session, edit game, look).text()
+    if seen.has(screen) { return seen }
+    seen.push(screen)
+    session.send_keys(page_down)
+  }
+}
+
+test "at 40 by 24, the result and the notebook can be read to their ends" {
+  var game = App.new(7, 1)
+  expect play_on((40, 24), edit game, "tt") succeeds
+  follow_best_way(edit game)
+  screen = prose(play_on((40, 24), edit game, ""))
+  expect screen.contains("Across in 8 turns, the fewest possible, with 2 hints!")
+  expect screen.contains("Enter for the next slice")
+
+  named = optics.Mineral.all.filter(mineral => game.notebook.recognizes(mineral))
+  seen = scroll_through((40, 24), game, "n")
+  expect not named.is_empty() and not seen.any(page => page.contains("…"))
+  for mineral in named {
+    expect seen.any(page => prose(page).contains(notebook.field_note(mineral)))
+  }
+}
