@@ -436,3 +436,79 @@ test "at 40 by 24, the result and the notebook can be read to their ends" {
     expect seen.any(page => prose(page).contains(notebook.field_note(mineral)))
   }
 }
+
+// Returns the words under the picture. A gauge counts as one, with two characters to a notch.
+fn words_below(screen: Str) -> List<Text> {
+  split_screen(screen).1.words().filter(word => word != "·").map(word => {
+    if word.char_count() != 21 { return "{word}" }
+    word.char_list().map(mark => if mark is '[' | ']' { "{mark}" } else { "{mark}{mark}" }).join("")
+  })
+}
+
+// Returns the rows of the picture's upper and lower borders.
+fn picture_rows(screen: Str) -> (Int?, Int?) {
+  lines = screen.lines()
+  (lines.find_where(line => line.contains("╭")), lines.find_where(line => line.contains("╰")))
+}
+
+// Returns the rows of the picture, having checked that the screen says all that a wide one does.
+fn expect_all_said(size: (Int, Int), take game: App, look: Look) -> (Int?, Int?) {
+  screen = play_on(size, edit game, "", look)
+  expect words_below(screen) == words_below(play_on((80, 24), edit game, "", look))
+  expect not screen.contains("…")
+  expect screen.contains("Slice {game.slice_number}: {game.rock().title}")
+  expect screen.contains("° · turns {game.crossing.turns} · par {game.crossing.fewest_turns} ")
+  picture_rows(screen)
+}
+
+type ScreenColumns = Int where 40 <= it <= 90
+type ScreenRows = Int where 24 <= it <= 40
+
+test "from 40 by 24 up, the screen says all that a wide one does, and the slice stays put" (
+  columns: ScreenColumns,
+  rows: ScreenRows,
+  look: Look,
+  slice_number: app.SliceNumber,
+  mineral: optics.Mineral,
+  whims: [Whim; 6],
+  full_turns: u8,
+) {
+  set_time_limit(120s)
+  ground = samples.bands([(mineral, 0), (mineral, 0), (:garnet, 0), (:calcite, 9), (:calcite, 11)])
+  var game = App.with_puzzle(7, slice_number, Puzzle.of(ground) else panic("it can be crossed"))
+  place = expect_all_said((columns, rows), game, look)
+  for _ in 0..Int(full_turns) * optics.full_turn { game.turn(:clockwise) }
+  for whim in copy whims[..] + [Whim.ask] {
+    act(edit game, whim)
+    expect expect_all_said((columns, rows), game, look) == place
+  }
+
+  follow_best_way(edit game)
+  expect expect_all_said((columns, rows), game, look) == place
+}
+
+// Returns the lines inside an open page's border.
+fn page_lines(screen: Str) -> List<Text> {
+  inside = screen.lines().map(line => line.trim()).filter(line => {
+    line.starts_with("│") and (line.ends_with("│") or line.ends_with("┃"))
+  })
+
+  inside.map(line => prose(line))
+}
+
+test "from 40 by 24 up, a page says all that a wide one does, and scrolling reaches every line" {
+  set_time_limit(120s)
+  (columns, key, look) = (each(40, 41, 57, 79, 80), each("n", "?"), each(Look.all))
+
+  // Every mineral is named but calcite, which is sketched.
+  var game = game_on(optics.Mineral.all.flat_map(mineral => [(mineral, 0), (mineral, 0)]))
+  expect play(edit game, "L".repeat(17)) succeeds
+  expect game.notebook.recognized_count() == 8
+
+  wide = page_lines(scroll_through((80, 60), game, key, look)[0])
+  tall = page_lines(scroll_through((columns, 60), game, key, look)[0])
+  expect prose(tall.join(" ")) == prose(wide.join(" ")) and wide.size > 18
+
+  reached = scroll_through((columns, 24), game, key, look).flat_map(page => page_lines(page))
+  expect tall.all(line => reached.has(line) and not line.contains("…"))
+}
