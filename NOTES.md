@@ -6,7 +6,6 @@
 - Should the picture spin with the stage? The mote rides on the stage, so the picture stays put, the arrow keys keep their meaning, and only the light changes.
 - Should the pieces of one crystal count as separate grains in the notebook? Another crystal often cuts one in two, on most slices of the first four rocks. The pieces look like two grains, but count once, so standing on both doesn't name the mineral. They could each get an id, which would change what seeds give.
 - Should a terminal with no color be taken to have a dark background? With NO_COLOR, bright grains are filled in with the terminal's own ink. On a light background that makes them the dark ones, against rule 5, and only README.md says that filled in means bright. The game could say so itself, or take an option to swap them.
-- Should the lines under the slice be laid out again for a narrow screen? Below 80 columns they and the notebook's entries are just cut off. Below about 50, that takes a gauge's present reading and the end of a hint.
 
 ## Rules that must always hold
 1. I only ever stand on something dark or dim.
@@ -16,6 +15,7 @@
 5. The picture doesn't lie: whatever I can stand on is drawn darker than whatever I can't, apart from the mote and a hint's trail.
 6. A garnet is dark at every angle. Any other grain goes dark four times in a full turn.
 7. My notebook has only the minerals that I've studied, and never forgets one.
+8. From 40×24 up, I can read all of every gauge, hint and message.
 
 ## Other rules
 - The mote starts on the glass at the left, with the stage at 0°. It's across at the last column on the right, and then can't be moved.
@@ -30,4 +30,5 @@
 - A crystal counts as one grain in the notebook, however many of its stripes or pieces are studied.
 - After the sixth rock, the rocks come round again in new slices. Slice 4,000,000,000 is the highest, and slice 1 follows it.
 - A slice depends only on the seed and its number, and not on the terminal's size.
+- Below 80 columns, the title has a row of its own, each gauge takes two rows with one character to a notch, and the other words wrap. They get ten rows whatever they say, so the slice never jumps. Below 20 rows, they go back to four, and are cut off.
 - `q` closes an open page, and otherwise quits at once with code 0. Ctrl-C exits with 130.

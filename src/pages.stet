@@ -56,11 +56,13 @@ pub fn notebook_entries(book: Notebook) {
 }
 
 fn entry(mineral: Mineral, heading: Str, note: Str) {
-  ui.styled_text(
-    swatch(mineral) + [Run { text: " {heading}", style: Style { bold: true } }],
-    wraps: false,
-  )
-  ui.styled_text(swatch(mineral) + [Run { text: " {note}", style: Style {} }], wraps: false)
+  ui.row(gap: 1, () => {
+    ui.column(() => for _ in 0..2 { ui.styled_text(swatch(mineral), wraps: false) })
+    ui.column(width: :fill, () => {
+      ui.text(heading, style: Style { bold: true })
+      ui.text(note)
+    })
+  })
 }
 
 // Each of the mineral's colors at its brightest.

@@ -5,13 +5,13 @@ import ./app { App, Notice }
 import ./eyepiece { Look, Scene }
 import ./gauge
 import ./hint { Hint }
+import ./layout { Layout }
 import ./optics
 import ./pages
 import ./slice { Direction, Pose, Spot }
 
 const blink = 400ms
 const spin_time = 200ms  // for each notch
-const rows_below_slice = 4
 
 const walking_keys: [(Direction, Key, Char, Char); 4] = [
   (:left, :left, 'h', 'H'),
@@ -23,14 +23,16 @@ const walking_keys: [(Direction, Key, Char, Char); 4] = [
 // This runs again after every key or timer, so the state may only change inside a handler.
 pub fn show(edit game: App, look: Look) {
   ui.with_size((columns, rows) => {
-    (width, height) = eyepiece.full_size(eyepiece.best_zoom(columns, rows - rows_below_slice))
-    shown_rows = max(min(height, rows - rows_below_slice), 0)
-    margins = (max(columns - width, 0) / 2, max(rows - rows_below_slice - height, 0) / 2)
+    plan = layout.for_screen(columns, rows)
+    free_rows = rows - plan.text_rows()
+    (width, height) = eyepiece.full_size(eyepiece.best_zoom(columns, free_rows))
+    shown_rows = max(min(height, free_rows), 0)
+    margins = (max(columns - width, 0) / 2, max(free_rows - height, 0) / 2)
     ui.column(padding: margins, () => {
-      microscope(game, look, shown_rows)
-      gauges(game)
-      notice_line(game)
-      advice_line(game)
+      microscope(game, look, plan, shown_rows)
+      gauges(game, plan)
+      notice_line(game, plan)
+      advice_line(game, plan)
     })
   })
 
@@ -77,7 +79,7 @@ fn handle_keys(edit game: App) {
   if ui.is_pressed(:char('q')) { ui.quit() }
 }
 
-fn microscope(game: App, look: Look, rows: Size) {
+fn microscope(game: App, look: Look, plan: Layout, rows: Size) {
   // The timer's only job is to make the view run again.
   _ = ui.every("animation", if game.crossing.is_across() { spin_time } else { blink })
   crossing = game.crossing
@@ -89,11 +91,14 @@ fn microscope(game: App, look: Look, rows: Size) {
   title = " Slice {game.slice_number}: {game.rock().title} "
   degrees = pose.angle * optics.notch_degrees
   score = " stage {degrees}° · turns {crossing.turns} · par {crossing.fewest_turns} "
+  if plan == :narrow { ui.label(title, style: Style { bold: true }) }
   ui.canvas(height: :fixed(rows), (edit frame) => {
     eyepiece.draw(edit frame, scene)
     score_column = frame.columns - 2 - score.char_count()
     frame.put(score_column, 0, score, Style {})
-    if 2 + title.size <= score_column { frame.put(2, 0, title, Style { bold: true }) }
+    if plan == :wide and 2 + title.size <= score_column {
+      frame.put(2, 0, title, Style { bold: true })
+    }
   })
 }
 
@@ -103,26 +108,36 @@ fn shown_angle(game: App) -> optics.Angle {
   optics.turned(game.crossing.pose.angle, notches)
 }
 
-fn gauges(game: App) {
+fn gauges(game: App, plan: Layout) {
   crossing = game.crossing
-  book = game.notebook
-  angle = shown_angle(game)
-  ui.styled_text(gauge.runs("Underfoot", crossing.underfoot(), angle, book), wraps: false)
+  gauge_for(game, "Underfoot", crossing.pose.spot, plan)
 
   title = "Next {game.facing}"
   if crossing.ground.next_border(crossing.pose.spot, game.facing) is some(spot) {
-    ui.styled_text(gauge.runs(title, crossing.ground.grain_at(spot), angle, book), wraps: false)
+    gauge_for(game, title, spot, plan)
   } else {
-    ui.label(" {title.pad_end(11)}the edge of the slide", style: Style { dim: true })
+    message("{title.pad_end(11)}the edge of the slide", Style { dim: true }, plan.gauge_rows)
   }
 }
 
-fn notice_line(game: App) {
+fn gauge_for(game: App, title: Str, spot: Spot, plan: Layout) {
+  ground = game.crossing.ground.grain_at(spot)
+  runs = gauge.runs(title, ground, shown_angle(game), game.notebook, plan)
+  ui.styled_text(runs, wraps: plan == :narrow)
+}
+
+// Takes exactly this many rows, however short the text is.
+fn message(text: Str, style: Style, rows: Size) {
+  if rows == 1 { return ui.label(" {text}", style) }
+  ui.column(height: :fixed(rows), padding: (1, 0), () => ui.text(text, style))
+}
+
+fn notice_line(game: App, plan: Layout) {
   if game.crossing.is_across() {
-    return ui.label(" {result_text(game)}", style: Style { color: :green, bold: true })
+    return message(result_text(game), Style { color: :green, bold: true }, plan.notice_rows)
   }
 
-  ui.label(" {notice_text(game.notice)}", style: Style { color: notice_color(game.notice) })
+  message(notice_text(game.notice), Style { color: notice_color(game.notice) }, plan.notice_rows)
 }
 
 table notice_color(notice: Notice) -> tui.Color {
@@ -144,17 +159,21 @@ fn notice_text(notice: Notice) -> Text {
   }
 }
 
-fn advice_line(game: App) {
+fn advice_line(game: App, plan: Layout) {
+  // The keys are split by hand, since wrapping could part one from its meaning.
+  gap = if plan == :narrow { "\n" } else { " · " }
   if game.crossing.is_across() {
-    return ui.label(" Enter for the next slice · n notebook · r restart · ? help · q quit")
+    keys = "Enter for the next slice · n notebook{gap}r restart · ? help · q quit"
+    return message(keys, Style {}, plan.advice_rows)
   }
 
   if game.hint is some(leg) {
-    return ui.label(" {hint_text(leg, game.crossing.pose.spot)}", style: Style { color: :green })
+    advice = hint_text(leg, game.crossing.pose.spot)
+    return message(advice, Style { color: :green }, plan.advice_rows)
   }
 
-  keys = "arrows walk · z x turn · n notebook · t hint · r restart · ? help · q quit"
-  ui.label(" {keys}", style: Style { dim: true })
+  keys = "arrows walk · z x turn · n notebook{gap}t hint · r restart · ? help · q quit"
+  message(keys, Style { dim: true }, plan.advice_rows)
 }
 
 fn hint_text(leg: Hint, mote: Spot) -> Text {

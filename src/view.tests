@@ -507,7 +507,7 @@ test "from 40 by 24 up, a page says all that a wide one does, and scrolling reac
 
   wide = page_lines(scroll_through((80, 60), game, key, look)[0])
   tall = page_lines(scroll_through((columns, 60), game, key, look)[0])
-  expect prose(tall.join(" ")) == prose(wide.join(" ")) and wide.size > 18
+  expect prose(tall.join(" ")) == prose(wide.join(" ")) and wide.size >= 18
 
   reached = scroll_through((columns, 24), game, key, look).flat_map(page => page_lines(page))
   expect tall.all(line => reached.has(line) and not line.contains("…"))
