@@ -326,6 +326,37 @@ test "the news of a sketch isn't pinned on the grain that the mote walks onto ne
   expect screen.contains("sketch") and not screen.contains("this dark grain")
 }
 
+const already = "You've already sketched this crystal. Find another like it."
+
+test "stepping onto a second piece of a sketched crystal says why it teaches nothing" {
+  set_time_limit(120s)
+  var game = App.new(6, 2)
+  for key in "xxxxx{"l".repeat(9)}jll{"j".repeat(7)}".chars {
+    expect not play(edit game, "{key}").contains("already")
+  }
+
+  expect play(edit game, "j").contains(already)
+  page = play(edit game, "n")
+  expect page.count("A sketch, with no name yet") == 2 and page.contains("0 of 9")
+
+  // The mote stays on the muscovite, and then goes back onto the garnet.
+  expect play(edit game, "nj").contains(already)
+  expect game.crossing.underfoot()?.mineral == :muscovite
+  expect play(edit game, "kk").contains(already) and game.crossing.underfoot()?.mineral == :garnet
+}
+
+test "a crystal is still already sketched after a restart, and the glass isn't" {
+  set_time_limit(120s)
+  var game = App.new(6, 2)
+  expect play(edit game, "xxxxxll").contains("You sketch this dark grain")
+  expect play(edit game, "rxxxxxll").contains(already)
+  expect not play(edit game, "h").contains("already")
+}
+
+test "the help says that the pieces of a crystal count as one" {
+  expect prose(screen_after("?")).contains("pieces of a crystal count as one")
+}
+
 test "the stage spins by itself only after a crossing, and that costs no turns" {
   var game = game_on([]), session = ui.Session.new((80, 24))
   session.advance(1s)
