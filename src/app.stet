@@ -17,6 +17,7 @@ pub type Notice =
   | turn_refused
   | sketched
   | sketched_earlier
+  | already_sketched
   | recognized(Mineral)
 
 pub type Page = notebook | help
@@ -60,6 +61,11 @@ pub type App {
     }
   }
 
+  // It says that a crystal is already sketched only while the mote stands on one that is.
+  claim if @notice == :already_sketched {
+    is_on_unnamed_sketch(@slice_number, @crossing, @notebook)
+  }
+
   // Every slice is as hard as it should be. `App.new` claims that of the first.
   claim every method {
     if is_on_target(old @slice_number, old @crossing, old @puzzle) {
@@ -79,6 +85,25 @@ spec fn is_studying(slice_number: Int, crossing: Crossing, specimen: Specimen) -
   crossing.ground.grain_at(crossing.pose.spot) is some(grain)
     and grain.light(crossing.pose.angle) == :dark
     and specimen == Specimen { slice_number, id: grain.id, mineral: grain.mineral }
+}
+
+// Whether the crystal underfoot is in the notebook, as the only one of its mineral.
+spec fn is_on_unnamed_sketch(slice_number: Int, crossing: Crossing, book: Notebook) -> Bool {
+  crossing.ground.grain_at(crossing.pose.spot) is some(grain)
+    and book.specimens.has(Specimen { slice_number, id: grain.id, mineral: grain.mineral })
+    and book.specimens.count(specimen => specimen.mineral == grain.mineral) < 2
+}
+
+// Whether the game says that a crystal is already sketched just when it should after a move: from
+// the step onto it until the mote leaves it, or a move is refused.
+spec fn has_reminded(before: App, after: App) -> Bool {
+  (was, now) = (before.crossing, after.crossing)
+  is_on_another = now.ground.grain_at(now.pose.spot)?.id != was.ground.grain_at(was.pose.spot)?.id
+  was.pose.spot.x == slice.width - 1
+    or (after.notice == :already_sketched)
+      == (now.pose != was.pose
+        and is_on_unnamed_sketch(before.slice_number, now, before.notebook)
+        and (is_on_another or before.notice == :already_sketched))
 }
 
 // Whether the game has done just what the rules say of this move. A move that's made puts a dark
@@ -121,6 +146,7 @@ pub fn App.rock(self) -> Rock { rock_of(@slice_number) }
 
 pub fn App.step(edit self, direction: Direction) {
   claim has_played(old self, self, :step(direction))
+  claim has_reminded(old self, self)
 
   if @crossing.is_across() { return }
   @facing = direction
@@ -147,6 +173,7 @@ pub fn App.dash(edit self, direction: Direction) {
 
 pub fn App.turn(edit self, spin: Spin) {
   claim has_played(old self, self, :turn(spin))
+  claim has_reminded(old self, self)
 
   if @crossing.is_across() { return }
   if not @crossing.attempt(:turn(spin)) {

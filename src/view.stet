@@ -144,6 +144,7 @@ table notice_color(notice: Notice) -> tui.Color {
   :welcome or :quiet                               => :usual
   :too_bright or :edge_of_slide or :turn_refused   => :yellow
   :sketched or :sketched_earlier or :recognized(_) => :cyan
+  :already_sketched                                => :cyan
 }
 
 fn notice_text(notice: Notice) -> Text {
@@ -155,6 +156,7 @@ fn notice_text(notice: Notice) -> Text {
     :turn_refused => "The stage won't turn further: your own grain would be too bright."
     :sketched => "You sketch this dark grain in your notebook. One more like it will name it."
     :sketched_earlier => "You've sketched a mineral. A second dark grain of it will name it."
+    :already_sketched => "You've already sketched this crystal. Find another like it."
     :recognized(mineral) => "You recognize {mineral}! Press n to read your notes."
   }
 }
