@@ -4,7 +4,6 @@
 - Should the notebook outlive the program? The spec names no file, so nothing is saved, and the notebook lasts for one sitting.
 - How do twins make "alternating stairs"? If a twin had just two dark angles, the angle that lets you step from one stripe to the next would open them all. So the stripes alternate between two angles, and each pair is also one notch further on than the last. You have to turn and step by turns.
 - Should the picture spin with the stage? The mote rides on the stage, so the picture stays put, the arrow keys keep their meaning, and only the light changes.
-- Should the pieces of one crystal count as separate grains in the notebook? Another crystal often cuts one in two, on most slices of the first four rocks. The pieces look like two grains, but count once, so standing on both doesn't name the mineral. They could each get an id, which would change what seeds give.
 - Should a terminal with no color be taken to have a dark background? With NO_COLOR, bright grains are filled in with the terminal's own ink. On a light background that makes them the dark ones, against rule 5, and only README.md says that filled in means bright. The game could say so itself, or take an option to swap them.
 
 ## Rules that must always hold
@@ -16,6 +15,7 @@
 6. A garnet is dark at every angle. Any other grain goes dark four times in a full turn.
 7. My notebook has only the minerals that I've studied, and never forgets one.
 8. From 40×24 up, I can read all of every gauge, hint and message.
+9. The game says that I've already sketched a crystal only while I'm standing on one that I have.
 
 ## Other rules
 - The mote starts on the glass at the left, with the stage at 0°. It's across at the last column on the right, and then can't be moved.
@@ -28,6 +28,7 @@
 - A hint lasts until the stage turns, and says "From here" only while the mote is at the end of its trail. Every press of `t` is counted in the result, and costs nothing else.
 - The news of a sketch or a name stays up as the mote moves on, until there's other news or a refusal.
 - A crystal counts as one grain in the notebook, however many of its stripes or pieces are studied.
+- A step from glass or another crystal onto any part of one that's sketched, but has no name yet, says that it's already sketched. That lasts through turns and steps until the mote leaves the crystal or a move is refused. It doesn't come back after a refusal, and nor does the news that it replaced.
 - After the sixth rock, the rocks come round again in new slices. Slice 4,000,000,000 is the highest, and slice 1 follows it.
 - A slice depends only on the seed and its number, and not on the terminal's size.
 - Below 80 columns, the title has a row of its own, each gauge takes two rows with one character to a notch, and the other words wrap. They get ten rows whatever they say, so the slice never jumps. Below 20 rows, they go back to four, and are cut off.

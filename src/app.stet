@@ -150,13 +150,25 @@ pub fn App.step(edit self, direction: Direction) {
 
   if @crossing.is_across() { return }
   @facing = direction
-  @notice = if @crossing.attempt(:step(direction)) {
-    @study()
-  } else if @crossing.pose.spot.neighbor(direction) is none {
-    :edge_of_slide
-  } else {
-    :too_bright
+  crystal_before = @crossing.underfoot()?.id
+  if not @crossing.attempt(:step(direction)) {
+    @notice = if @crossing.pose.spot.neighbor(direction) is none {
+      :edge_of_slide
+    } else {
+      :too_bright
+    }
+
+    return
   }
+
+  // The pieces of a crystal look like separate grains, so say why this one will teach nothing.
+  if @crossing.underfoot() is some(grain) and @notebook.has_unnamed_sketch(@slice_number, grain) {
+    if crystal_before != grain.id { @notice = :already_sketched }
+  } else if @notice == :already_sketched {
+    @notice = :quiet
+  }
+
+  @notice = @study()
 }
 
 // Walks until the mote is on another grain, or is stopped.
@@ -197,7 +209,7 @@ fn App.study(edit self) -> Notice {
   // A discovery stays on the screen while the mote moves on, or a held key would hide it at once.
   no_news: Notice = match @notice {
     :sketched | :sketched_earlier => :sketched_earlier
-    :recognized(_) => @notice
+    :recognized(_) | :already_sketched => @notice
     else => :quiet
   }
 
@@ -218,7 +230,6 @@ pub fn App.restart(edit self) {
 // Does nothing until this slice has been crossed.
 pub fn App.next_slice(edit self) {
   if not @crossing.is_across() { return }
-  @slice_number = if @slice_number == last_slice { 1 } else { @slice_number + 1 }
-  @puzzle = puzzle_of(@seed, @slice_number)
-  @restart()
+  slice_number = if @slice_number == last_slice { 1 } else { @slice_number + 1 }
+  self = App { ..App.new(@seed, slice_number), notebook: @notebook }
 }

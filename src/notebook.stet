@@ -6,6 +6,10 @@ pub const grains_to_recognize = 2
 // One crystal of one slice. All the stripes of a twin are the same specimen.
 pub data Specimen { slice_number: Int, id: Size, mineral: Mineral }
 
+fn specimen_of(slice_number: Int, grain: Grain) -> Specimen {
+  Specimen { slice_number, id: grain.id, mineral: grain.mineral }
+}
+
 pub type Notebook { pub readonly specimens: List<Specimen> = [] }
   // No crystal is counted twice.
   claim every specimen in @specimens { @specimens.count(other => other == specimen) == 1 }
@@ -29,6 +33,11 @@ pub fn Notebook.recognized_count(self) -> Size {
   Mineral.all.count(mineral => @recognizes(mineral))
 }
 
+// Whether this grain's crystal has been sketched, and its mineral has no name yet.
+pub fn Notebook.has_unnamed_sketch(self, slice_number: Int, grain: Grain) -> Bool {
+  @specimens.has(specimen_of(slice_number, grain)) and not @recognizes(grain.mineral)
+}
+
 // Call this with the grain underfoot. Returns whether it's a new entry.
 pub fn Notebook.observe(edit self, slice_number: Int, grain: Grain, angle: Angle) -> Bool {
   spec seen = Specimen { slice_number, id: grain.id, mineral: grain.mineral }
@@ -40,7 +49,7 @@ pub fn Notebook.observe(edit self, slice_number: Int, grain: Grain, angle: Angle
     if (old self).recognizes(mineral) { @recognizes(mineral) }
   }
 
-  specimen = Specimen { slice_number, id: grain.id, mineral: grain.mineral }
+  specimen = specimen_of(slice_number, grain)
   if grain.light(angle) != :dark or @specimens.has(specimen) { return false }
   @specimens.push(specimen)
   true

@@ -20,7 +20,7 @@ const keys: [(Str, Str); 6] = [
 const paragraphs: [Str; 3] = [
   "You're a mote on a slice of rock, between crossed polarizing filters. Cross it from left to right. You can stand only on grains that are dark or dim.",
   "Each grain goes dark once in every quarter turn of the stage, at its own angle. Turn to open your neighbors, but the stage stops short of making your own grain bright. Round garnets are always dark, and striped twins are stairs. There's always a way across, and par is its fewest turns.",
-  "Stand on two grains of a mineral while they're fully dark, and you'll recognize it. The gauges then show how far to turn for any grain of it.",
+  "Stand on two grains of a mineral while they're fully dark, and you'll recognize it. The gauges then show how far to turn for any grain of it. The pieces of a crystal count as one, even if they lie apart.",
 ]
 
 pub fn help() {

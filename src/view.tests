@@ -353,6 +353,31 @@ test "a crystal is still already sketched after a restart, and the glass isn't" 
   expect not play(edit game, "h").contains("already")
 }
 
+test "the reminder comes on a dim crystal, outlasts a turn, and ends at a refusal" {
+  var game = game_on([(:olivine, 0)])
+  expect not play(edit game, "llhx").contains("already")
+  expect play(edit game, "hl").contains(already)
+  expect play(edit game, "x").contains(already)
+  expect play(edit game, "x").contains("won't turn further")
+  expect not play(edit game, "l").contains("already")
+}
+
+test "the reminder isn't given for a twin's next stripe, a named mineral or another slice" {
+  var ground = samples.bands([(:plagioclase, 0)])
+  twin = optics.Grain { id: 0, mineral: :plagioclase, extinction: 0, stripe: 2 }
+  ground.lay(slice.Spot { x: 2, y: 18 }, twin)
+  var game = App.with_puzzle(7, 1, Puzzle.of(ground) else panic("the twin is dark"))
+  expect not play(edit game, "ll").contains("already")
+  expect play(edit game, "lh").contains(already) and play(edit game, "h").contains(already)
+
+  var named = game_on([(:garnet, 0), (:garnet, 0)])
+  expect play(edit named, "lllh").contains("You recognize garnet!")
+
+  var book = notebook.Notebook.new()
+  expect book.observe(1, twin, 1) and book.has_unnamed_sketch(1, twin)
+  expect not book.has_unnamed_sketch(2, twin)
+}
+
 test "the help says that the pieces of a crystal count as one" {
   expect prose(screen_after("?")).contains("pieces of a crystal count as one")
 }
