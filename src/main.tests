@@ -111,6 +111,27 @@ test "the chosen slice reaches the terminal at the stage's angle, however many c
   }
 }
 
+test "with 16 colors or none, the opening message and the help say what filled in means" {
+  run_as_written()
+  (name, value, is_stencil) = each(
+    ("NO_COLOR", "1", true),
+    ("TERM", "xterm", true),
+    ("TERM", "xterm-256color", false),
+    ("COLORTERM", "truecolor", false),
+  )
+  Env.vars["TERM"] = "xterm-256color"
+  Env.vars[name] = value
+  Stdin.after(1s, each("", "?"))
+  Stdin.after(2s, "\x03")
+  expect main() == 130
+
+  // The opening message may show below the help, and mustn't count for it.
+  screen = last_screen().text()
+  words = screen.cut_text("escape close").0
+  expect words.contains("Filled-in grains are bright") == is_stencil
+  expect words.lower_ascii().contains("fill") == is_stencil
+}
+
 test "without a seed, it prints the one that it played" {
   run_as_written()
   Env.vars = Map.of_pairs([("TERM", "xterm-256color"), ("COLORTERM", "truecolor")])
