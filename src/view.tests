@@ -568,3 +568,34 @@ test "from 40 by 24 up, a page says all that a wide one does, and scrolling reac
   reached = scroll_through((columns, 24), game, key, look).flat_map(page => page_lines(page))
   expect tall.all(line => reached.has(line) and not line.contains("…"))
 }
+
+fn expect_fill_explained(screens_seen: [Text], is_stencil: Bool) {
+  words = prose(screens_seen.join("\n"))
+  expect words.lower_ascii().contains("fill") == is_stencil
+  if is_stencil {
+    expect words.contains("Filled-in grains are bright")
+    expect words.contains("stand only on the rest")
+      or words.contains("stand only on what isn't filled in")
+  }
+}
+
+test "on any screen, the opening message and the help explain filling in just if there is any" (
+  columns: ScreenColumns,
+  rows: ScreenRows,
+  look: Look,
+  whims: [Whim; 3],
+) {
+  var game = game_on([(:olivine, 0), (:olivine, 3)])
+  first = play_on((columns, rows), edit game, "", look)
+
+  // Only a stencil draws the mote as a ring.
+  is_stencil = first.contains(">°")
+  expect_fill_explained([first], is_stencil)
+
+  for whim in whims { act(edit game, whim) }
+  expect_fill_explained([play_on((columns, rows), edit game, "r", look)], is_stencil)
+
+  // A step clears the opening message, which could show beside the help.
+  game.step(:up)
+  expect_fill_explained(scroll_through((columns, rows), game, "?", look), is_stencil)
+}
