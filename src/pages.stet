@@ -1,7 +1,7 @@
 // The pages that open over the slice.
 import extra/term_ui as ui
 import extra/tui { Run, Style }
-import ./eyepiece
+import ./eyepiece { Look }
 import ./notebook { Notebook }
 import ./optics { Grain, Mineral }
 import ./picture
@@ -17,13 +17,19 @@ const keys: [(Str, Str); 6] = [
   ("q", "quit"),
 ]
 
-const paragraphs: [Str; 3] = [
-  "You're a mote on a slice of rock, between crossed polarizing filters. Cross it from left to right. You can stand only on grains that are dark or dim.",
+const goal = "You're a mote on a slice of rock, between crossed polarizing filters. Cross it from left to right. You can stand only on grains that are dark or dim."
+const stencil_key = "Filled-in grains are bright, however they look on your terminal. You can stand only on what isn't filled in."
+
+const paragraphs: [Str; 2] = [
   "Each grain goes dark once in every quarter turn of the stage, at its own angle. Turn to open your neighbors, but the stage stops short of making your own grain bright. Round garnets are always dark, and striped twins are stairs. There's always a way across, and par is its fewest turns.",
   "Stand on two grains of a mineral while they're fully dark, and you'll recognize it. The gauges then show how far to turn for any grain of it. The pieces of a crystal count as one, even if they lie apart.",
 ]
 
-pub fn help() {
+pub fn help(look: Look) {
+  ui.text(goal)
+  if look == :stencil { ui.text(stencil_key) }
+  ui.label("")
+
   for paragraph in paragraphs {
     ui.text(paragraph)
     ui.label("")

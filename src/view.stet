@@ -31,7 +31,7 @@ pub fn show(edit game: App, look: Look) {
     ui.column(padding: margins, () => {
       microscope(game, look, plan, shown_rows)
       gauges(game, plan)
-      notice_line(game, plan)
+      notice_line(game, look, plan)
       advice_line(game, plan)
     })
   })
@@ -39,7 +39,7 @@ pub fn show(edit game: App, look: Look) {
   handle_keys(edit game)
   match game.open_page {
     none => {}
-    some(:help) => page(edit game, "When the Crystals Go Dark", '?', () => pages.help())
+    some(:help) => page(edit game, "When the Crystals Go Dark", '?', () => pages.help(look))
     some(:notebook) => {
       book = game.notebook
       title = "Notebook: {book.recognized_count()} of {optics.Mineral.all.size} minerals"
@@ -132,12 +132,13 @@ fn message(text: Str, style: Style, rows: Size) {
   ui.column(height: :fixed(rows), padding: (1, 0), () => ui.text(text, style))
 }
 
-fn notice_line(game: App, plan: Layout) {
+fn notice_line(game: App, look: Look, plan: Layout) {
   if game.crossing.is_across() {
     return message(result_text(game), Style { color: :green, bold: true }, plan.notice_rows)
   }
 
-  message(notice_text(game.notice), Style { color: notice_color(game.notice) }, plan.notice_rows)
+  text = notice_text(game.notice, look)
+  message(text, Style { color: notice_color(game.notice) }, plan.notice_rows)
 }
 
 table notice_color(notice: Notice) -> tui.Color {
@@ -147,8 +148,11 @@ table notice_color(notice: Notice) -> tui.Color {
   :already_sketched                                => :cyan
 }
 
-fn notice_text(notice: Notice) -> Text {
+fn notice_text(notice: Notice, look: Look) -> Text {
   match notice {
+    // On a light background, what's filled in may look dark.
+    :welcome if look == :stencil =>
+      "Head right, blinking mote. Filled-in grains are bright: stand only on the rest."
     :welcome => "You're the blinking mote. Reach the right edge, on dark and dim grains only."
     :quiet => ""
     :too_bright => "Too bright to stand on. Turn the stage, or find another way."
