@@ -1,9 +1,7 @@
 # Notes
 
 ## Open questions
-- Should the notebook outlive the program? The spec names no file, so nothing is saved, and the notebook lasts for one sitting.
-- How do twins make "alternating stairs"? If a twin had just two dark angles, the angle that lets you step from one stripe to the next would open them all. So the stripes alternate between two angles, and each pair is also one notch further on than the last. You have to turn and step by turns.
-- Should the picture spin with the stage? The mote rides on the stage, so the picture stays put, the arrow keys keep their meaning, and only the light changes.
+- Should the notebook outlive the program? The owner will ask for that separately. Until then nothing is saved, and the notebook lasts for one sitting.
 
 ## Rules that must always hold
 1. I only ever stand on something dark or dim.
@@ -19,6 +17,8 @@
 ## Other rules
 - The mote starts on the glass at the left, with the stage at 0°. It's across at the last column on the right, and then can't be moved.
 - The mote steps in four directions. Grains that touch only at a corner aren't neighbors.
+- The picture stays put as the stage turns, so the arrow keys keep their meaning, and only the light changes.
+- A twin's stripes alternate between two dark angles, and each pair is one notch further on than the last, so you have to turn and step by turns.
 - Quartz is dim for 15° on each side of dark, muscovite and calcite for 5°, and the rest for 10°.
 - Every notch counts as a turn, on glass and garnet too. A refused one doesn't.
 - A refused move still gets a message, and the second gauge looks the way of the last step that was tried, even a refused one.
