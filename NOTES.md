@@ -1,7 +1,7 @@
 # Notes
 
 ## Open questions
-- Should the notebook outlive the program? The owner will ask for that separately. Until then nothing is saved, and the notebook lasts for one sitting.
+None.
 
 ## Rules that must always hold
 1. I only ever stand on something dark or dim.
@@ -13,6 +13,10 @@
 7. My notebook has only the minerals that I've studied, and never forgets one.
 8. From 40×24 up, I can read all of every gauge, hint and message.
 9. The game says that I've already sketched a crystal only while I'm standing on one that I have.
+10. No saved crystal is ever lost, and no best ever gets worse, whatever the options, and however many games are running.
+11. Leaving mid-slice and carrying on changes nothing: the same keys give the same turns, notebook and result as in one sitting.
+12. Every best is a crossing that I made, on that seed and slice.
+13. A save that's interrupted leaves the old file or the new, whole. A file that's damaged or can't be read is never overwritten.
 
 ## Other rules
 - The mote starts on the glass at the left, with the stage at 0°. It's across at the last column on the right, and then can't be moved.
@@ -26,9 +30,17 @@
 - Starting a slice again resets its turns and hints, and keeps the notebook.
 - A hint lasts until the stage turns, and says "From here" only while the mote is at the end of its trail. Every press of `t` is counted in the result, and costs nothing else.
 - The news of a sketch or a name stays up as the mote moves on, until there's other news or a refusal.
-- A crystal counts as one grain in the notebook, however many of its stripes or pieces are studied.
+- A crystal counts as one grain in the notebook, however many of its stripes or pieces are studied, and in however many sittings. Crystals of different seeds are always different.
 - A step from glass or another crystal onto any part of one that's sketched, but has no name yet, says that it's already sketched. That lasts through turns and steps until the mote leaves the crystal or a move is refused. It doesn't come back after a refusal, and nor does the news that it replaced.
 - After the sixth rock, the rocks come round again in new slices. Slice 4,000,000,000 is the highest, and slice 1 follows it.
 - A slice depends only on the seed and its number, and not on the terminal's size.
 - Below 80 columns, the title has a row of its own, each gauge takes two rows with one character to a notch, and the other words wrap. They get ten rows whatever they say, so the slice never jumps. Below 20 rows, they go back to four, and are cut off.
-- `q` closes an open page, and otherwise quits at once with code 0. Ctrl-C exits with 130.
+- `q` closes an open page, and otherwise quits at once with code 0, or 1 if the last save fails. Ctrl-C exits with 130 either way.
+- The game saves when I leave, when the notebook gains a crystal, even of a mineral that has its name, and when I get across. It doesn't save at the start, so a new game that's killed before any of those leaves my old place.
+- Carrying on has no trail, and the second gauge looks right. If I was across, it opens the next slice.
+- A saved place that's bright, has no way across, or has so few turns that it would beat par starts its slice afresh. The notebook and the bests are kept.
+- A crossing is compared with the bests that this game began with or has made. Another game's show at the next start.
+- A result and its best that are too long for one row of 80 columns also take the row of the second gauge, which by then shows only the edge of the slide.
+- A file with any byte changed counts as damaged. If that happens during a game, its saves fail.
+- If the state folder is missing, or isn't a folder, nothing is saved there yet, and the game starts.
+- A save waits up to 3 seconds for another game's, and then fails. A failed save is tried again at the next crystal or crossing, or when I leave.
