@@ -5,8 +5,8 @@ import ./hint { Hint }
 import ./notebook { Notebook, Specimen }
 import ./optics { Mineral }
 import ./puzzle { Puzzle }
-import ./rock { Rock }
 import ./slice { Direction, Move, Spin }
+import ./slice_id { SliceId }
 
 // What the last key did, if that needs saying.
 pub type Notice =
@@ -22,13 +22,8 @@ pub type Notice =
 
 pub type Page = notebook | help
 
-// The command line takes this type too, so any slice that's played can be asked for again.
-const last_slice = 4_000_000_000
-pub type SliceNumber = Int where 1 <= it <= last_slice
-
 pub type App {
-  pub readonly seed: Int,
-  pub readonly slice_number: SliceNumber,
+  pub readonly slice_id: SliceId,
   pub readonly crossing: Crossing,
   pub readonly notice: Notice = :welcome,
   pub readonly notebook: Notebook = Notebook.new(),
@@ -42,14 +37,14 @@ pub type App {
   claim if @hint is some(leg) { hint.is_walkable(leg, @crossing) }
 
   // The notebook never loses an entry, even to a restart or to the next slice.
-  claim every method { (old @notebook.specimens).is_prefix_of(@notebook.specimens) }
+  claim every method { @notebook.specimens.has_all(old @notebook.specimens) }
 
   // It gains only a grain that's underfoot and fully dark. A dash stands on two grains.
   claim every method {
     every specimen in @notebook.specimens {
       (old @notebook.specimens).has(specimen)
-        or is_studying(@slice_number, @crossing, specimen)
-        or is_studying(old @slice_number, old @crossing, specimen)
+        or is_studying(@slice_id, @crossing, specimen)
+        or is_studying(old @slice_id, old @crossing, specimen)
     }
   }
 
@@ -62,35 +57,33 @@ pub type App {
   }
 
   // It says that a crystal is already sketched only while the mote stands on one that is.
-  claim if @notice == :already_sketched {
-    is_on_unnamed_sketch(@slice_number, @crossing, @notebook)
-  }
+  claim if @notice == :already_sketched { is_on_unnamed_sketch(@slice_id, @crossing, @notebook) }
 
   // Every slice is as hard as it should be. `App.new` claims that of the first.
   claim every method {
-    if is_on_target(old @slice_number, old @crossing, old @puzzle) {
-      is_on_target(@slice_number, @crossing, @puzzle)
+    if is_on_target(old @slice_id, old @crossing, old @puzzle) {
+      is_on_target(@slice_id, @crossing, @puzzle)
     }
   }
 
 // Par is within 2 of the target, both now and after a restart. The targets are spelled out, so that
 // this also checks the table of rocks, and their order in later rounds.
-spec fn is_on_target(slice_number: SliceNumber, crossing: Crossing, puzzle: Puzzle) -> Bool {
-  target = [8, 14, 20, 26, 34, 42][(slice_number - 1) % 6]
+spec fn is_on_target(slice_id: SliceId, crossing: Crossing, puzzle: Puzzle) -> Bool {
+  target = [8, 14, 20, 26, 34, 42][(slice_id.number - 1) % 6]
   (crossing.fewest_turns - target).abs() <= 2
     and (slice.turns_in(puzzle.solution) - target).abs() <= 2
 }
 
-spec fn is_studying(slice_number: Int, crossing: Crossing, specimen: Specimen) -> Bool {
+spec fn is_studying(slice_id: SliceId, crossing: Crossing, specimen: Specimen) -> Bool {
   crossing.ground.grain_at(crossing.pose.spot) is some(grain)
     and grain.light(crossing.pose.angle) == :dark
-    and specimen == Specimen { slice_number, id: grain.id, mineral: grain.mineral }
+    and specimen == Specimen { slice_id, id: grain.id, mineral: grain.mineral }
 }
 
 // Whether the crystal underfoot is in the notebook, as the only one of its mineral.
-spec fn is_on_unnamed_sketch(slice_number: Int, crossing: Crossing, book: Notebook) -> Bool {
+spec fn is_on_unnamed_sketch(slice_id: SliceId, crossing: Crossing, book: Notebook) -> Bool {
   crossing.ground.grain_at(crossing.pose.spot) is some(grain)
-    and book.specimens.has(Specimen { slice_number, id: grain.id, mineral: grain.mineral })
+    and book.specimens.has(Specimen { slice_id, id: grain.id, mineral: grain.mineral })
     and book.specimens.count(specimen => specimen.mineral == grain.mineral) < 2
 }
 
@@ -102,7 +95,7 @@ spec fn has_reminded(before: App, after: App) -> Bool {
   was.pose.spot.x == slice.width - 1
     or (after.notice == :already_sketched)
       == (now.pose != was.pose
-        and is_on_unnamed_sketch(before.slice_number, now, before.notebook)
+        and is_on_unnamed_sketch(before.slice_id, now, before.notebook)
         and (is_on_another or before.notice == :already_sketched))
 }
 
@@ -115,34 +108,29 @@ spec fn has_played(before: App, after: App, move: Move) -> Bool {
     now.pose == next
       and now.turns == was.turns + slice.turns_in([move])
       and every specimen: Specimen {
-        if is_studying(after.slice_number, now, specimen) { after.notebook.specimens.has(specimen) }
+        if is_studying(after.slice_id, now, specimen) { after.notebook.specimens.has(specimen) }
       }
   } else {
     now.pose == was.pose and now.turns == was.turns and after.notebook == before.notebook
   }
 }
 
-// After the last kind of rock, they come round again in new slices.
-fn rock_of(slice_number: Int) -> Rock { Rock.all[(slice_number - 1).floor_mod(Rock.all.size)] }
-
-fn puzzle_of(seed: Int, slice_number: Int) -> Puzzle {
-  var rng = random.stream(seed, slice_number)
-  puzzle.generate(rock_of(slice_number), edit rng)
+fn puzzle_of(slice_id: SliceId) -> Puzzle {
+  var rng = random.stream(slice_id.seed, slice_id.number)
+  puzzle.generate(slice_id.rock(), edit rng)
 }
 
-pub fn App.new(seed: Int, slice_number: SliceNumber) -> App {
-  claim is_on_target(slice_number, result.crossing, result.puzzle)
+pub fn App.new(slice_id: SliceId) -> App {
+  claim is_on_target(slice_id, result.crossing, result.puzzle)
 
-  App.with_puzzle(seed, slice_number, puzzle_of(seed, slice_number))
+  App.with_puzzle(slice_id, puzzle_of(slice_id))
 }
 
-pub fn App.with_puzzle(seed: Int, slice_number: SliceNumber, take first: Puzzle) -> App {
+pub fn App.with_puzzle(slice_id: SliceId, take first: Puzzle) -> App {
   claim result.notebook.specimens.is_empty()
 
-  App { seed, slice_number, crossing: Crossing.new(first), puzzle: first }
+  App { slice_id, crossing: Crossing.new(first), puzzle: first }
 }
-
-pub fn App.rock(self) -> Rock { rock_of(@slice_number) }
 
 pub fn App.step(edit self, direction: Direction) {
   claim has_played(old self, self, :step(direction))
@@ -162,7 +150,7 @@ pub fn App.step(edit self, direction: Direction) {
   }
 
   // The pieces of a crystal look like separate grains, so say why this one will teach nothing.
-  if @crossing.underfoot() is some(grain) and @notebook.has_unnamed_sketch(@slice_number, grain) {
+  if @crossing.underfoot() is some(grain) and @notebook.has_unnamed_sketch(@slice_id, grain) {
     if crystal_before != grain.id { @notice = :already_sketched }
   } else if @notice == :already_sketched {
     @notice = :quiet
@@ -215,7 +203,7 @@ fn App.study(edit self) -> Notice {
 
   grain = @crossing.underfoot() else return no_news
   was_known = @notebook.recognizes(grain.mineral)
-  is_new = @notebook.observe(@slice_number, grain, @crossing.pose.angle)
+  is_new = @notebook.observe(@slice_id, grain, @crossing.pose.angle)
   if was_known or not is_new { return no_news }
   if @notebook.recognizes(grain.mineral) { :recognized(grain.mineral) } else { :sketched }
 }
@@ -230,6 +218,5 @@ pub fn App.restart(edit self) {
 // Does nothing until this slice has been crossed.
 pub fn App.next_slice(edit self) {
   if not @crossing.is_across() { return }
-  slice_number = if @slice_number == last_slice { 1 } else { @slice_number + 1 }
-  self = App { ..App.new(@seed, slice_number), notebook: @notebook }
+  self = App { ..App.new(@slice_id.next()), notebook: @notebook }
 }

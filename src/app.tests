@@ -3,11 +3,11 @@ import ./samples { bands }
 test "the next slice comes from the game's own seed, and a restart stays on it" {
   set_time_limit(120s)
   bare = Puzzle.of(bands([])) else panic("glass can be crossed")
-  var game = App.with_puzzle(11, 6, bare)
+  var game = App.with_puzzle(SliceId(11, 6), bare)
   game.dash(:right)
   game.next_slice()
-  seventh = App.new(11, 7).crossing
-  expect game.slice_number == 7 and game.crossing.ground == seventh.ground
+  seventh = App.new(SliceId(11, 7)).crossing
+  expect game.slice_id.number == 7 and game.crossing.ground == seventh.ground
   game.restart()
   expect game.crossing.ground == seventh.ground
     and game.crossing.fewest_turns == seventh.fewest_turns
@@ -15,8 +15,9 @@ test "the next slice comes from the game's own seed, and a restart stays on it" 
 
 test "after the sixth rock, the first comes round again in a new slice" {
   set_time_limit(120s)
-  (first, seventh) = (App.new(11, 1), App.new(11, 7))
-  expect seventh.rock() == first.rock() and seventh.crossing.ground != first.crossing.ground
+  (first, seventh) = (App.new(SliceId(11, 1)), App.new(SliceId(11, 7)))
+  expect seventh.slice_id.rock() == first.slice_id.rock()
+    and seventh.crossing.ground != first.crossing.ground
 }
 
 // A number that changes if any spot does.
@@ -48,6 +49,6 @@ test "seeds give the slices that they always have, spot for spot" {
     (24, 4, 24, 404429510),
     (49, 6, 44, 858617422),
   )
-  crossing = App.new(seed, slice_number).crossing
+  crossing = App.new(SliceId(seed, slice_number)).crossing
   expect crossing.fewest_turns == par and fingerprint(crossing.ground) == known
 }

@@ -1,3 +1,5 @@
+import ./slice_id { SliceId }
+
 fn calcite(id: Size) -> Grain { Grain { id, mineral: :calcite, extinction: 2 } }
 
 fn text_of(ground: Grain?, book: Notebook) -> Text {
@@ -6,10 +8,10 @@ fn text_of(ground: Grain?, book: Notebook) -> Text {
 
 test "a mineral's gauge is filled in once it's recognized" {
   var book = Notebook.new()
-  expect book.observe(1, calcite(0), 2)
+  expect book.observe(SliceId(7, 1), calcite(0), 2)
   expect text_of(calcite(0), book)
     == " Underfoot  unknown      z ← ··················[▆▆]·················· → x"
-  expect book.observe(1, calcite(1), 2)
+  expect book.observe(SliceId(7, 1), calcite(1), 2)
   expect text_of(calcite(0), book)
     == " Underfoot  calcite      z ← ▆▆▆▆▆▆▆▆▆▆▆▆▆▆▆▆▆▆[▆▆]▂▂__▂▂▆▆▆▆▆▆▆▆▆▆▆▆ → x"
 }
@@ -24,7 +26,9 @@ test "each bar of a known mineral's gauge is the light that many notches away" (
   angle: Angle,
 ) {
   var book = Notebook.new()
-  for slice_number in [1, 2] { expect book.observe(slice_number, grain, grain.dark_phase()) }
+  for slice_number in [1, 2] {
+    expect book.observe(SliceId(7, slice_number), grain, grain.dark_phase())
+  }
 
   bars = runs("Underfoot", grain, angle, book)
     .map(run => run.text)

@@ -3,6 +3,7 @@ import ./app { App }
 import ./puzzle
 import ./rock { Rock }
 import ./slice { Direction }
+import ./slice_id { SliceId }
 
 fn follow(edit crossing: Crossing, leg: Hint) {
   expect leg.trail[0] == crossing.pose.spot
@@ -28,7 +29,7 @@ test "following the hints crosses each rock at par" {
 test "a slice that's hard to tune is still within 2 of its target, and the hints cross it at par" {
   set_time_limit(120s)
   (seed, slice_number, target) = each((644, 4, 26), (0, 4, 26), (4, 5, 34), (160, 1, 8))
-  var crossing = App.new(seed, slice_number).crossing
+  var crossing = App.new(SliceId(seed, slice_number)).crossing
   expect target - 2 <= crossing.fewest_turns <= target + 2
   while not crossing.is_across() { follow(edit crossing, next_leg(crossing)) }
   expect crossing.turns == crossing.fewest_turns

@@ -6,8 +6,9 @@ import io
 import screen_io { ScreenIo }
 import terminal
 import extra/term_ui as ui
-import ./app { App, SliceNumber }
+import ./app { App }
 import ./eyepiece { Look }
+import ./slice_id { SliceId, SliceNumber }
 import ./view
 
 // Cross a slice of rock under a polarizing microscope, walking only on dark grains.
@@ -42,12 +43,13 @@ fn run_on_screen(edit app: App) -> ui.Ending {
 
 fn main() -> u8 {
   options = cli.read<Options>("crystals") catch e { return cli.report(e) }
-  var app = App.new(options.seed else Random.below(seed_choices), options.slice)
+  var app = App.new(SliceId(options.seed else Random.below(seed_choices), options.slice))
   ending = run_on_screen(edit app) catch e {
     return io.report(1, "crystals: can't use the terminal: {e}")
   }
 
-  Console.print("To play this slice again: crystals --seed {app.seed} --slice {app.slice_number}")
+  last = app.slice_id
+  Console.print("To play this slice again: crystals --seed {last.seed} --slice {last.number}")
   match ending {
     :quit => 0
     :interrupted => 130  // as a shell reports Ctrl-C

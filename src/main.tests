@@ -59,7 +59,7 @@ table key_for(move: slice.Move) -> Str {
 test "the options that it prints are accepted, even after the highest slice" {
   set_time_limit(120s)
   run_as_written()
-  ground = App.new(7, 4_000_000_000).crossing.ground
+  ground = App.new(SliceId(7, 4_000_000_000)).crossing.ground
   way = search.way_across(ground, slice.start) else panic("there's a way across")
   Env.arguments = ["--seed", "7", "--slice", "4000000000"]
   Stdin.after(1s, "{way.map(move => key_for(move)).join("")}\rq")
@@ -103,7 +103,7 @@ test "the chosen slice reaches the terminal at the stage's angle, however many c
   expect main() == 0
 
   pose = slice.Pose { spot: slice.Spot { x: 0, y: 17 }, angle: 5 }
-  truth = screens.Truth { ground: App.new(3, 7).crossing.ground, pose }
+  truth = screens.Truth { ground: App.new(SliceId(3, 7)).crossing.ground, pose }
   match value {
     "truecolor" => screens.expect_full_color(last_screen(), truth)
     "xterm-256color" => screens.expect_darker_footing(last_screen(), truth)
@@ -141,5 +141,5 @@ test "without a seed, it prints the one that it played" {
 
   words = Stdout.out.cut_bytes("crystals --seed ").1 else panic("it printed no options")
   seed = words.cut(' ').0.to_int() else panic("it printed no seed")
-  screens.expect_full_color(last_screen(), screens.truth_of(App.new(seed, 1)))
+  screens.expect_full_color(last_screen(), screens.truth_of(App.new(SliceId(seed, 1))))
 }

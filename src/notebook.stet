@@ -1,18 +1,18 @@
 // The player's record of the minerals. A grain is studied by standing on it while it's fully dark.
 import ./optics { Angle, Grain, Mineral }
+import ./slice_id { SliceId }
 
 pub const grains_to_recognize = 2
 
-// One crystal of one slice. All the stripes of a twin are the same specimen.
-pub data Specimen { slice_number: Int, id: Size, mineral: Mineral }
+// One crystal of one slice of one seed. All the stripes of a twin are the same specimen.
+pub data Specimen { slice_id: SliceId, id: Size, mineral: Mineral }
 
-fn specimen_of(slice_number: Int, grain: Grain) -> Specimen {
-  Specimen { slice_number, id: grain.id, mineral: grain.mineral }
+fn specimen_of(slice_id: SliceId, grain: Grain) -> Specimen {
+  Specimen { slice_id, id: grain.id, mineral: grain.mineral }
 }
 
-pub type Notebook { pub readonly specimens: List<Specimen> = [] }
-  // No crystal is counted twice.
-  claim every specimen in @specimens { @specimens.count(other => other == specimen) == 1 }
+// It's a set, so no crystal is counted twice.
+pub type Notebook { pub readonly specimens: Set<Specimen> = Set() }
 
 pub fn Notebook.new() -> Notebook { Notebook {} }
 
@@ -34,25 +34,25 @@ pub fn Notebook.recognized_count(self) -> Size {
 }
 
 // Whether this grain's crystal has been sketched, and its mineral has no name yet.
-pub fn Notebook.has_unnamed_sketch(self, slice_number: Int, grain: Grain) -> Bool {
-  @specimens.has(specimen_of(slice_number, grain)) and not @recognizes(grain.mineral)
+pub fn Notebook.has_unnamed_sketch(self, slice_id: SliceId, grain: Grain) -> Bool {
+  @specimens.has(specimen_of(slice_id, grain)) and not @recognizes(grain.mineral)
 }
 
 // Call this with the grain underfoot. Returns whether it's a new entry.
-pub fn Notebook.observe(edit self, slice_number: Int, grain: Grain, angle: Angle) -> Bool {
-  spec seen = Specimen { slice_number, id: grain.id, mineral: grain.mineral }
+pub fn Notebook.observe(edit self, slice_id: SliceId, grain: Grain, angle: Angle) -> Bool {
+  spec seen = Specimen { slice_id, id: grain.id, mineral: grain.mineral }
   claim result == (grain.light(angle) == :dark and not (old @specimens).has(seen))
-  claim @specimens == if result { old @specimens + [seen] } else { old @specimens }
+  claim if not result { @specimens == old @specimens }
+  claim every other: Specimen {
+    @specimens.has(other) == ((old @specimens).has(other) or result and other == seen)
+  }
 
   // Nothing that has been learned is forgotten.
   claim every mineral: Mineral {
     if (old self).recognizes(mineral) { @recognizes(mineral) }
   }
 
-  specimen = specimen_of(slice_number, grain)
-  if grain.light(angle) != :dark or @specimens.has(specimen) { return false }
-  @specimens.push(specimen)
-  true
+  grain.light(angle) == :dark and @specimens.add(specimen_of(slice_id, grain))
 }
 
 pub table field_note(mineral: Mineral) -> Str {

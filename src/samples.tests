@@ -5,6 +5,7 @@ import ./optics { Grain, Mineral, Phase }
 import ./puzzle { Puzzle }
 import ./rock { Rock }
 import ./slice { Slice, Spot }
+import ./slice_id { SliceId }
 
 // Each grain is a band from top to bottom, two spots wide. The first begins at column 1, next to
 // the start, and glass follows the last.
@@ -33,9 +34,9 @@ pub fn jumbled(kind: Rock, seed: Int) -> Slice {
 // A game on the first jumbled slice that can be crossed, counting up from this seed.
 pub fn jumbled_game(seed: Int) -> App {
   first = Puzzle.of(jumbled(:gneiss, seed)) else return jumbled_game(seed + 1)
-  App.with_puzzle(7, 1, first)
+  App.with_puzzle(SliceId(7, 1), first)
 }
 
 pub fn game_on(kinds: [(Mineral, Phase)]) -> App {
-  App.with_puzzle(7, 1, Puzzle.of(bands(kinds)) else panic("the bands can be crossed"))
+  App.with_puzzle(SliceId(7, 1), Puzzle.of(bands(kinds)) else panic("the bands can be crossed"))
 }

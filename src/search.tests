@@ -3,6 +3,7 @@ import ./optics { Angle, Grain, Mineral, Phase }
 import ./rock { Rock }
 import ./samples { bands, jumbled }
 import ./slice { Column, Row, Spot, start }
+import ./slice_id { SliceId }
 
 fn fewest_turns(ground: Slice, from: Pose = start) -> Size? {
   way = try way_across(ground, from)
@@ -99,7 +100,7 @@ fn modeled_turns_on(ground: Slice, from: Pose) -> Int? {
 
 test "par is the model's on real slices that can't be crossed without going back" {
   set_time_limit(120s)
-  crossing = App.new(7, each(5, 6)).crossing
+  crossing = App.new(SliceId(7, each(5, 6))).crossing
   expect crossing.fewest_turns == modeled_turns_on(crossing.ground, start)
   expect way_across(crossing.ground, start) is some(way) and way.has(:step(:left))
 }

@@ -88,7 +88,7 @@ fn microscope(game: App, look: Look, plan: Layout, rows: Size) {
   trail = if crossing.is_across() { [] } else { game.hint?.trail else [] }
   scene = Scene { look, ground: crossing.ground, pose, is_mote_lit, trail }
 
-  title = " Slice {game.slice_number}: {game.rock().title} "
+  title = " Slice {game.slice_id.number}: {game.slice_id.rock().title} "
   degrees = pose.angle * optics.notch_degrees
   score = " stage {degrees}° · turns {crossing.turns} · par {crossing.fewest_turns} "
   if plan == :narrow { ui.label(title, style: Style { bold: true }) }

@@ -4,6 +4,7 @@ import ./puzzle { Puzzle }
 import ./samples { game_on, jumbled_game }
 import ./screens
 import ./search
+import ./slice_id { SliceId }
 
 const right = "\x1b[C"
 
@@ -65,7 +66,7 @@ test "Enter brings the next slice, but only after a crossing" {
   expect screen_after("\r").contains("Slice 1:")
   var game = game_on([])
   expect play(edit game, "{"l".repeat(77)}\r").contains("Slice 2: Granite")
-  expect game.crossing.ground == App.new(7, 2).crossing.ground
+  expect game.crossing.ground == App.new(SliceId(7, 2)).crossing.ground
 }
 
 test "any keys can be pressed on a screen of any size" (columns: u8, rows: u8, choices: [u8; 6]) {
@@ -113,7 +114,7 @@ test "the notebook outlasts a restart and the next slice" {
   var game = game_on([(:garnet, 0), (:garnet, 0)])
   expect play(edit game, "lllrn").contains("garnet, always safe")
   expect play(edit game, "n{"l".repeat(77)}\rn").contains("garnet, always safe")
-  expect game.slice_number == 2
+  expect game.slice_id.number == 2
 }
 
 test "the gauges show the grain underfoot, and the next one in the way that the mote faces" {
@@ -175,7 +176,7 @@ test "a hint says which way to step when the mote's character hides the end of i
     ground.lay(slice.Spot { x, y: 19 }, optics.Grain { id: 2, mineral: :garnet, extinction: 0 })
   }
 
-  var game = App.with_puzzle(7, 1, Puzzle.of(ground) else panic("the garnet leads across"))
+  var game = App.with_puzzle(SliceId(7, 1), Puzzle.of(ground) else panic("the garnet leads across"))
   var session = ui.Session.new((80, 24))
   session.send_keys("llt")
   screen = frame_of(edit session, edit game, :stencil).text()
@@ -330,7 +331,7 @@ const already = "You've already sketched this crystal. Find another like it."
 
 test "stepping onto a second piece of a sketched crystal says why it teaches nothing" {
   set_time_limit(120s)
-  var game = App.new(6, 2)
+  var game = App.new(SliceId(6, 2))
   for key in "xxxxx{"l".repeat(9)}jll{"j".repeat(7)}".chars {
     expect not play(edit game, "{key}").contains("already")
   }
@@ -347,7 +348,7 @@ test "stepping onto a second piece of a sketched crystal says why it teaches not
 
 test "a crystal is still already sketched after a restart, and the glass isn't" {
   set_time_limit(120s)
-  var game = App.new(6, 2)
+  var game = App.new(SliceId(6, 2))
   expect play(edit game, "xxxxxll").contains("You sketch this dark grain")
   expect play(edit game, "rxxxxxll").contains(already)
   expect not play(edit game, "h").contains("already")
@@ -366,7 +367,7 @@ test "the reminder isn't given for a twin's next stripe, a named mineral or anot
   var ground = samples.bands([(:plagioclase, 0)])
   twin = optics.Grain { id: 0, mineral: :plagioclase, extinction: 0, stripe: 2 }
   ground.lay(slice.Spot { x: 2, y: 18 }, twin)
-  var game = App.with_puzzle(7, 1, Puzzle.of(ground) else panic("the twin is dark"))
+  var game = App.with_puzzle(SliceId(7, 1), Puzzle.of(ground) else panic("the twin is dark"))
   expect not play(edit game, "ll").contains("already")
   expect play(edit game, "lh").contains(already) and play(edit game, "h").contains(already)
 
@@ -374,8 +375,8 @@ test "the reminder isn't given for a twin's next stripe, a named mineral or anot
   expect play(edit named, "lllh").contains("You recognize garnet!")
 
   var book = notebook.Notebook.new()
-  expect book.observe(1, twin, 1) and book.has_unnamed_sketch(1, twin)
-  expect not book.has_unnamed_sketch(2, twin)
+  expect book.observe(SliceId(7, 1), twin, 1) and book.has_unnamed_sketch(SliceId(7, 1), twin)
+  expect not book.has_unnamed_sketch(SliceId(7, 2), twin)
 }
 
 test "the help says that the pieces of a crystal count as one" {
@@ -399,7 +400,7 @@ test "a narrow screen has the score, and no scrap of the title" {
 }
 
 test "the picture follows the mote, the stage, a hint and the size of the screen" {
-  var game = App.new(7, 1), session = ui.Session.new((80, 24))
+  var game = App.new(SliceId(7, 1)), session = ui.Session.new((80, 24))
   sizes = [((80, 24), 1), ((101, 31), 1), ((158, 41), 1), ((158, 42), 2), ((33, 12), 1)]
   for keys in ["", "xxx", "t", "LjL", "zt", "JL", "r"] {
     session.send_keys(keys)
@@ -441,7 +442,7 @@ fn split_screen(screen: Str) -> (Str, Str) {
 }
 
 test "at 40 by 24, the gauges, the keys and a hint can be read, and the slice stays put" {
-  var game = App.new(7, 1)
+  var game = App.new(SliceId(7, 1))
   first = play_on((40, 24), edit game, "")
   expect prose(first).contains("Underfoot glass z ← _________[_]_________ → x")
   expect prose(first).contains("Next right unknown z ← ·········[▂]········· → x")
@@ -478,7 +479,7 @@ fn scroll_through(size: (Int, Int), take game: App, key: Str, look: Look = :shad
 }
 
 test "at 40 by 24, the result and the notebook can be read to their ends" {
-  var game = App.new(7, 1)
+  var game = App.new(SliceId(7, 1))
   expect play_on((40, 24), edit game, "tt") succeeds
   follow_best_way(edit game)
   screen = prose(play_on((40, 24), edit game, ""))
@@ -512,7 +513,7 @@ fn expect_all_said(size: (Int, Int), take game: App, look: Look) -> (Int?, Int?)
   screen = play_on(size, edit game, "", look)
   expect words_below(screen) == words_below(play_on((80, 24), edit game, "", look))
   expect not screen.contains("…")
-  expect screen.contains("Slice {game.slice_number}: {game.rock().title}")
+  expect screen.contains("Slice {game.slice_id.number}: {game.slice_id.rock().title}")
   expect screen.contains("° · turns {game.crossing.turns} · par {game.crossing.fewest_turns} ")
   picture_rows(screen)
 }
@@ -524,14 +525,15 @@ test "from 40 by 24 up, the screen says all that a wide one does, and the slice 
   columns: ScreenColumns,
   rows: ScreenRows,
   look: Look,
-  slice_number: app.SliceNumber,
+  slice_number: slice_id.SliceNumber,
   mineral: optics.Mineral,
   whims: [Whim; 6],
   full_turns: u8,
 ) {
   set_time_limit(120s)
   ground = samples.bands([(mineral, 0), (mineral, 0), (:garnet, 0), (:calcite, 9), (:calcite, 11)])
-  var game = App.with_puzzle(7, slice_number, Puzzle.of(ground) else panic("it can be crossed"))
+  var game =
+    App.with_puzzle(SliceId(7, slice_number), Puzzle.of(ground) else panic("it can be crossed"))
   place = expect_all_said((columns, rows), game, look)
   for _ in 0..Int(full_turns) * optics.full_turn { game.turn(:clockwise) }
   for whim in copy whims[..] + [Whim.ask] {

@@ -5,6 +5,7 @@
 import cores
 import /src/app { App }
 import /src/rock { Rock }
+import /src/slice_id { SliceId }
 
 const usual_seed_count = 7
 
@@ -12,7 +13,8 @@ fn main() {
   seed_count = Env.args().first()?.to_int() else usual_seed_count
   seeds = List.filled_by(seed_count, seed => seed)
   for index, kind in Rock.all {
-    pars = cores.map(seeds, seed => App.new(seed, index + 1).crossing.fewest_turns).sorted()
+    pars =
+      cores.map(seeds, seed => App.new(SliceId(seed, index + 1)).crossing.fewest_turns).sorted()
     (lowest, median, highest) = (pars[0], pars[seed_count / 2], pars[seed_count - 1])
     exact = pars.count(par => par == kind.turns)
     Console.print("{kind.title}: {lowest} to {highest}, and {exact} at exactly {kind.turns}")

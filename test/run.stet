@@ -7,6 +7,7 @@ import /src/app { App }
 import /src/rock { Rock }
 import /src/search
 import /src/slice { Move }
+import /src/slice_id { SliceId }
 
 const seed = 2027
 
@@ -20,7 +21,7 @@ table key(move: Move) -> Str {
 }
 
 fn winning_keys(slice_number: Int) -> Text {
-  ground = App.new(seed, slice_number).crossing.ground
+  ground = App.new(SliceId(seed, slice_number)).crossing.ground
   way = search.way_across(ground, slice.start) else panic("there's no way across")
   way.map(move => key(move)).join("")
 }
