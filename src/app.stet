@@ -1,5 +1,6 @@
 // The state of a game, and what the player can do to it. This knows nothing about the screen.
 import random
+import ./bests { Bests, Score, are_no_worse, is_as_good }
 import ./crossing { Crossing }
 import ./hint { Hint }
 import ./notebook { Notebook, Specimen }
@@ -27,6 +28,10 @@ pub type App {
   pub readonly crossing: Crossing,
   pub readonly notice: Notice = :welcome,
   pub readonly notebook: Notebook = Notebook.new(),
+  pub readonly bests: Bests = Bests.new(),
+
+  // Once the mote is across, the best that it had to beat, if there was one.
+  pub readonly earlier_best: Score? = none,
   pub readonly facing: Direction = :right,
   pub readonly hint: Hint? = none,
   pub readonly hints_taken: Int = 0,
@@ -45,6 +50,20 @@ pub type App {
       (old @notebook.specimens).has(specimen)
         or is_studying(@slice_id, @crossing, specimen)
         or is_studying(old @slice_id, old @crossing, specimen)
+    }
+  }
+
+  // No best is lost or gets worse.
+  claim every method { are_no_worse(@bests, old @bests) }
+
+  // A new best is the crossing that has just been made, on this seed and slice.
+  claim every method {
+    every slice_id, best in @bests.scores {
+      (old @bests.scores).get(slice_id) == best
+        or slice_id == @slice_id
+          and @crossing.pose.spot.x == slice.width - 1
+          and best
+            == Score { par: @crossing.fewest_turns, turns: @crossing.turns, hints: @hints_taken }
     }
   }
 
@@ -115,6 +134,15 @@ spec fn has_played(before: App, after: App, move: Move) -> Bool {
   }
 }
 
+// Whether a move that got the mote across has been counted, and compared with the best before it.
+spec fn has_scored(before: App, after: App) -> Bool {
+  before.crossing.pose.spot.x == slice.width - 1
+    or after.crossing.pose.spot.x < slice.width - 1
+    or after.earlier_best == before.bests.scores.get(before.slice_id)
+      and after.bests.scores.get(before.slice_id) is some(best)
+      and is_as_good(best, Score { ..best, turns: after.crossing.turns, hints: before.hints_taken })
+}
+
 fn puzzle_of(slice_id: SliceId) -> Puzzle {
   var rng = random.stream(slice_id.seed, slice_id.number)
   puzzle.generate(slice_id.rock(), edit rng)
@@ -132,8 +160,13 @@ pub fn App.with_puzzle(slice_id: SliceId, take first: Puzzle) -> App {
   App { slice_id, crossing: Crossing.new(first), puzzle: first }
 }
 
+pub fn App.score(self) -> Score {
+  Score { par: @crossing.fewest_turns, turns: @crossing.turns, hints: @hints_taken }
+}
+
 pub fn App.step(edit self, direction: Direction) {
   claim has_played(old self, self, :step(direction))
+  claim has_scored(old self, self)
   claim has_reminded(old self, self)
 
   if @crossing.is_across() { return }
@@ -147,6 +180,11 @@ pub fn App.step(edit self, direction: Direction) {
     }
 
     return
+  }
+
+  if @crossing.is_across() {
+    @earlier_best = @bests.scores.get(@slice_id)
+    @bests.record(@slice_id, @score())
   }
 
   // The pieces of a crystal look like separate grains, so say why this one will teach nothing.
@@ -211,6 +249,7 @@ fn App.study(edit self) -> Notice {
 pub fn App.restart(edit self) {
   @crossing = Crossing.new(@puzzle)
   @facing = :right
+  @earlier_best = none
   (@hint, @hints_taken) = (none, 0)
   @notice = :welcome
 }
@@ -218,5 +257,5 @@ pub fn App.restart(edit self) {
 // Does nothing until this slice has been crossed.
 pub fn App.next_slice(edit self) {
   if not @crossing.is_across() { return }
-  self = App { ..App.new(@slice_id.next()), notebook: @notebook }
+  self = App { ..App.new(@slice_id.next()), notebook: @notebook, bests: @bests }
 }

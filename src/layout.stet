@@ -5,9 +5,11 @@ pub table Layout | title_rows: Size | gauge_rows: Size | notice_rows: Size | adv
   narrow         | 1                | 2                | 3                 | 2
 }
 
+pub const wide_columns = 80
+
 // On a very short screen, the picture needs the rows more than the words do.
 pub fn for_screen(columns: Int, rows: Int) -> Layout {
-  if columns < 80 and rows >= 2 * Layout.narrow.text_rows() { :narrow } else { :wide }
+  if columns < wide_columns and rows >= 2 * Layout.narrow.text_rows() { :narrow } else { :wide }
 }
 
 pub fn Layout.text_rows(self) -> Int { @title_rows + 2 * @gauge_rows + @notice_rows + @advice_rows }

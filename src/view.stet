@@ -112,6 +112,7 @@ fn gauges(game: App, plan: Layout) {
   crossing = game.crossing
   gauge_for(game, "Underfoot", crossing.pose.spot, plan)
 
+  if result_takes_gauge_row(game, plan) { return }
   title = "Next {game.facing}"
   if crossing.ground.next_border(crossing.pose.spot, game.facing) is some(spot) {
     gauge_for(game, title, spot, plan)
@@ -134,7 +135,9 @@ fn message(text: Str, style: Style, rows: Size) {
 
 fn notice_line(game: App, look: Look, plan: Layout) {
   if game.crossing.is_across() {
-    return message(result_text(game), Style { color: :green, bold: true }, plan.notice_rows)
+    rows = plan.notice_rows + if result_takes_gauge_row(game, plan) { plan.gauge_rows } else { 0 }
+    text = result_lines(game).join(if rows == 1 { " " } else { "\n" })
+    return message(text, Style { color: :green, bold: true }, rows)
   }
 
   text = notice_text(game.notice, look)
@@ -194,6 +197,20 @@ fn hint_text(leg: Hint, mote: Spot) -> Text {
   }
 
   "Follow the trail, and at its end {presses}."
+}
+
+// A result and a best may be too long for one row. They then take the second gauge's too, since at
+// the far edge that has no grain to show.
+fn result_takes_gauge_row(game: App, plan: Layout) -> Bool {
+  plan == :wide
+    and game.crossing.is_across()
+    and result_lines(game).join(" ").size >= layout.wide_columns
+}
+
+fn result_lines(game: App) -> List<Text> {
+  best = game.earlier_best else return [result_text(game)]
+  comparison = if game.score().beats(best) { "A new best!" } else { "Best: {best.text()}." }
+  [result_text(game), comparison]
 }
 
 fn result_text(game: App) -> Text {

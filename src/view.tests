@@ -601,3 +601,43 @@ test "on any screen, the opening message and the help explain filling in just if
   game.step(:up)
   expect_fill_explained(scroll_through((columns, rows), game, "?", look), is_stencil)
 }
+
+// Starts the slice again, presses these keys, and crosses. Returns the words under the picture.
+fn result_after(size: (Int, Int), edit game: App, keys: Str) -> Text {
+  _ = play(edit game, "r{keys}")
+  follow_best_way(edit game)
+  prose(split_screen(play_on(size, edit game, "")).1)
+}
+
+test "a result says how it compares with the best, unless it's the first" {
+  size = each((80, 24), (40, 24))
+  var game = game_on([(:olivine, 10), (:garnet, 0), (:olivine, 12)])
+  for (keys, words) in [
+    ("xz", "Across in 8 turns, 2 over par!"),
+    ("tt", "Across in 6 turns, the fewest possible, with 2 hints! A new best!"),
+    ("t", "Across in 6 turns, the fewest possible, with 1 hint! A new best!"),
+    ("t", "Across in 6 turns, the fewest possible, with 1 hint! Best: 6 turns, 1 hint."),
+    ("xz", "Across in 8 turns, 2 over par! Best: 6 turns, 1 hint."),
+  ] {
+    expect result_after(size, edit game, keys).contains("the edge of the slide {words} Enter")
+  }
+}
+
+test "a long result and its best can be read, and the slice stays put" {
+  (size, hints) = (each((80, 24), (40, 24), (79, 24), (120, 40)), each(9, 10))
+  var game = game_on([(:garnet, 0), (:olivine, 7), (:garnet, 0), (:olivine, 14)])
+  place = picture_rows(play_on(size, edit game, ""))
+  _ = result_after(size, edit game, "t".repeat(hints))
+  result =
+    "Across in 12 turns, the fewest possible, with {hints} hints! Best: 12 turns, {hints} hints."
+  expect result_after(size, edit game, "t".repeat(hints)).contains("{result} Enter")
+  screen = play_on(size, edit game, "")
+  expect picture_rows(screen) == place and screen.contains("q quit")
+}
+
+test "the bests outlast the next slice, whose first crossing has none to beat" {
+  var game = game_on([])
+  expect play(edit game, "L\r").contains("Slice 2")
+  expect result_after((80, 24), edit game, "").contains("the fewest possible! Enter")
+  expect game.bests.scores.keys() == [SliceId(7, 1), SliceId(7, 2)]
+}

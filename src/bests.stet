@@ -1,0 +1,41 @@
+// The player's best crossing of each slice.
+import ./slice_id { SliceId }
+
+// Par is kept too, since the slice would have to be made again to find it.
+pub data Score { par: Size, turns: Int, hints: Int }
+
+pub fn Score.beats(self, other: Score) -> Bool { (@turns, @hints) < (other.turns, other.hints) }
+
+pub fn Score.text(self) -> Text {
+  "{@turns.with_noun("turn", "turns")}, {@hints.with_noun("hint", "hints")}"
+}
+
+// The fewest turns are best, and a tie goes to fewer hints.
+pub spec fn is_as_good(score: Score, other: Score) -> Bool {
+  score.turns < other.turns or score.turns == other.turns and score.hints <= other.hints
+}
+
+pub type Bests { pub readonly scores: Map<SliceId, Score> = Map() }
+
+// Whether every slice that had a best still has one, which is at least as good.
+pub spec fn are_no_worse(now: Bests, before: Bests) -> Bool {
+  every slice_id, earlier in before.scores {
+    now.scores.get(slice_id) is some(best) and is_as_good(best, earlier)
+  }
+}
+
+pub fn Bests.new() -> Bests { Bests {} }
+
+pub fn Bests.record(edit self, slice_id: SliceId, score: Score) {
+  claim @scores.get(slice_id) == match (old @scores).get(slice_id) {
+    some(best) if is_as_good(best, score) => best
+    else => score
+  }
+
+  claim every other: SliceId {
+    other == slice_id or @scores.get(other) == (old @scores).get(other)
+  }
+
+  if @scores.get(slice_id) is some(best) and not score.beats(best) { return }
+  @scores[slice_id] = score
+}
