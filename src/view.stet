@@ -51,7 +51,9 @@ pub fn show(edit game: App, look: Look) {
 // `key` is the one that opened the page, which also closes it.
 fn page(edit game: App, title: Str, key: Char, contents: fn()) {
   ui.dialog("page", title, width: :fixed(80), () => {
-    contents()
+    ui.scroll("lines", height: :fit, contents)
+    if ui.is_pressed(:char('j')) { ui.scroll_by("lines", 1) }
+    if ui.is_pressed(:char('k')) { ui.scroll_by("lines", -1) }
     if ui.is_pressed(:escape, help: "close")
         or ui.is_pressed(:char(key))
         or ui.is_pressed(:char('q')) {

@@ -430,9 +430,9 @@ fn play_on(size: (Int, Int), edit game: App, keys: Str, look: Look = :shaded) ->
   frame_of(edit session, edit game, look).text()
 }
 
-// Joins up lines that were wrapped, leaving out a page's border and swatches.
+// Joins up lines that were wrapped, leaving out a page's border, scrollbar and swatches.
 fn prose(screen: Str) -> Text {
-  screen.words().filter(word => word is not "│" | "┃" | "██████").join(" ")
+  screen.replace("┃", " ").words().filter(word => word is not "│" | "██████").join(" ")
 }
 
 // Returns the screen down to the picture's lower border, and the rest.
@@ -547,11 +547,27 @@ test "from 40 by 24 up, the screen says all that a wide one does, and the slice 
 
 // Returns the lines inside an open page's border.
 fn page_lines(screen: Str) -> List<Text> {
-  inside = screen.lines().map(line => line.trim()).filter(line => {
-    line.starts_with("│") and (line.ends_with("│") or line.ends_with("┃"))
-  })
+  inside = screen.lines()
+    .map(line => line.trim())
+    .filter(line => { line.starts_with("│") and line.ends_with("│") })
 
   inside.map(line => prose(line))
+}
+
+// Returns each line of a page in order, by opening it and scrolling to its end with j.
+fn read_page(size: (Int, Int), take game: App, key: Str, look: Look = :shaded) -> List<Text> {
+  var session = ui.Session.new(size)
+  session.send_keys(key)
+  var shown = page_lines(frame_of(edit session, edit game, look).text()), lines = shown
+  loop {
+    session.send_keys("j")
+    next = page_lines(frame_of(edit session, edit game, look).text())
+    if next == shown { return lines }
+
+    // The last row has the keys, and stays put.
+    lines.insert(lines.size - 1, next[next.size - 2])
+    shown = next
+  }
 }
 
 test "from 40 by 24 up, a page says all that a wide one does, and scrolling reaches every line" {
@@ -567,8 +583,11 @@ test "from 40 by 24 up, a page says all that a wide one does, and scrolling reac
   tall = page_lines(scroll_through((columns, 60), game, key, look)[0])
   expect prose(tall.join(" ")) == prose(wide.join(" ")) and wide.size >= 18
 
+  // The scrollbar takes a column, so a page that scrolls may wrap at other words.
+  short = read_page((columns, 24), game, key, look)
+  expect prose(short.join(" ")) == prose(wide.join(" "))
   reached = scroll_through((columns, 24), game, key, look).flat_map(page => page_lines(page))
-  expect tall.all(line => reached.has(line) and not line.contains("…"))
+  expect short.all(line => reached.has(line) and not line.contains("…"))
 }
 
 fn expect_fill_explained(screens_seen: [Text], is_stencil: Bool) {
@@ -640,4 +659,20 @@ test "the bests outlast the next slice, whose first crossing has none to beat" {
   expect play(edit game, "L\r").contains("Slice 2")
   expect result_after((80, 24), edit game, "").contains("the fewest possible! Enter")
   expect game.bests.scores.keys() == [SliceId(7, 1), SliceId(7, 2)]
+}
+
+test "the help and the notebook scroll a line at a time by the arrows, j and k" {
+  (key, (down, up)) = (each("?", "n"), each(("j", "k"), ("\x1b[B", "\x1b[A")))
+  var game = game_on(optics.Mineral.all.flat_map(mineral => [(mineral, 0), (mineral, 0)]))
+  _ = play(edit game, "L".repeat(17))
+  (pose, all) = (game.crossing.pose, read_page((40, 24), game, key))
+  _ = play(edit game, key)
+  top = page_lines(play_on((40, 24), edit game, ""))
+  expect page_lines(play_on((40, 24), edit game, down))[0] == top[1]
+  expect page_lines(play_on((40, 24), edit game, "{down}{down}{up}"))[0] == top[1]
+  expect page_lines(play_on((40, 24), edit game, "{up}{down}{up}")) == top
+
+  bottom = page_lines(play_on((40, 24), edit game, down.repeat(40)))
+  expect bottom == all.last_items(top.size) and all.size > top.size
+  expect game.crossing.pose == pose
 }
