@@ -21,7 +21,7 @@ pub type Notice =
   | already_sketched
   | recognized(Mineral)
 
-pub type Page = notebook | help
+pub type Page = notebook | bests | help
 
 pub type App {
   pub readonly slice_id: SliceId,
@@ -148,10 +148,16 @@ fn puzzle_of(slice_id: SliceId) -> Puzzle {
   puzzle.generate(slice_id.rock(), edit rng)
 }
 
-pub fn App.new(slice_id: SliceId) -> App {
+pub fn App.new(
+  slice_id: SliceId,
+  take notebook: Notebook = Notebook.new(),
+  take bests: Bests = Bests.new(),
+) -> App {
+  claim result.slice_id == slice_id
+    and identical((result.notebook, result.bests), (notebook, bests))
   claim is_on_target(slice_id, result.crossing, result.puzzle)
 
-  App.with_puzzle(slice_id, puzzle_of(slice_id))
+  App { ..App.with_puzzle(slice_id, puzzle_of(slice_id)), notebook, bests }
 }
 
 pub fn App.with_puzzle(slice_id: SliceId, take first: Puzzle) -> App {
@@ -257,5 +263,5 @@ pub fn App.restart(edit self) {
 // Does nothing until this slice has been crossed.
 pub fn App.next_slice(edit self) {
   if not @crossing.is_across() { return }
-  self = App { ..App.new(@slice_id.next()), notebook: @notebook, bests: @bests }
+  self = App.new(@slice_id.next(), @notebook, @bests)
 }

@@ -26,6 +26,12 @@ pub spec fn are_no_worse(now: Bests, before: Bests) -> Bool {
 
 pub fn Bests.new() -> Bests { Bests {} }
 
+// The present seed comes first, then the others in rising order, each by rising slice.
+pub fn Bests.listed(self, present_seed: Int) -> List<MapEntry<SliceId, Score>> {
+  @scores.entry_list()
+    .sorted_by(best => (best.key.seed != present_seed, best.key.seed, best.key.number))
+}
+
 pub fn Bests.record(edit self, slice_id: SliceId, score: Score) {
   claim @scores.get(slice_id) == match (old @scores).get(slice_id) {
     some(best) if is_as_good(best, score) => best

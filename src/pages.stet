@@ -1,17 +1,23 @@
 // The pages that open over the slice.
 import extra/term_ui as ui
 import extra/tui { Run, Style }
+import ./bests { Score }
 import ./eyepiece { Look }
 import ./notebook { Notebook }
 import ./optics { Grain, Mineral }
 import ./picture
+import ./slice_id { SliceId }
+
+// The name of the part of a page that scrolls.
+pub const scroller = "lines"
 
 const muted = Style { dim: true }
 
-const keys: [(Str, Str); 6] = [
+const keys: [(Str, Str); 7] = [
   ("arrows, h j k l", "walk, or with Shift dash to the next grain"),
   ("z  x", "turn the stage by 5°, one way or the other"),
   ("n", "open the notebook"),
+  ("b", "list your best crossings"),
   ("t", "show a trail for the next leg of the best way"),
   ("r", "start this slice again"),
   ("q", "quit"),
@@ -41,6 +47,20 @@ pub fn help(look: Look) {
       Run { text: action },
     ])
   }
+}
+
+// There may be thousands, so only those in view are laid out.
+pub fn best_crossings(listed: [MapEntry<SliceId, Score>]) {
+  if listed.is_empty() {
+    return ui.text("No bests yet. Get across a slice to set one.")
+  }
+
+  ui.scroll_list(scroller, listed.size, height: :fit, index => {
+    (slice_id, best) = (listed[index].key, listed[index].value)
+    heading = "Seed {slice_id.seed}, slice {slice_id.number}: {slice_id.rock().title}"
+    ui.text(heading, style: Style { bold: true })
+    ui.text("par {best.par} · {best.text()}")
+  })
 }
 
 pub fn notebook_entries(book: Notebook) {

@@ -39,11 +39,19 @@ pub fn show(edit game: App, look: Look) {
   handle_keys(edit game)
   match game.open_page {
     none => {}
-    some(:help) => page(edit game, "When the Crystals Go Dark", '?', () => pages.help(look))
+    some(:help) => page(edit game, "When the Crystals Go Dark", '?', () => {
+      ui.scroll(pages.scroller, height: :fit, () => pages.help(look))
+    })
+    some(:bests) => {
+      listed = game.bests.listed(game.slice_id.seed)
+      page(edit game, "Best crossings", 'b', () => pages.best_crossings(listed))
+    }
     some(:notebook) => {
       book = game.notebook
       title = "Notebook: {book.recognized_count()} of {optics.Mineral.all.size} minerals"
-      page(edit game, title, 'n', () => pages.notebook_entries(book))
+      page(edit game, title, 'n', () => {
+        ui.scroll(pages.scroller, height: :fit, () => pages.notebook_entries(book))
+      })
     }
   }
 }
@@ -51,9 +59,9 @@ pub fn show(edit game: App, look: Look) {
 // `key` is the one that opened the page, which also closes it.
 fn page(edit game: App, title: Str, key: Char, contents: fn()) {
   ui.dialog("page", title, width: :fixed(80), () => {
-    ui.scroll("lines", height: :fit, contents)
-    if ui.is_pressed(:char('j')) { ui.scroll_by("lines", 1) }
-    if ui.is_pressed(:char('k')) { ui.scroll_by("lines", -1) }
+    contents()
+    if ui.is_pressed(:char('j')) { ui.scroll_by(pages.scroller, 1) }
+    if ui.is_pressed(:char('k')) { ui.scroll_by(pages.scroller, -1) }
     if ui.is_pressed(:escape, help: "close")
         or ui.is_pressed(:char(key))
         or ui.is_pressed(:char('q')) {
@@ -75,6 +83,7 @@ fn handle_keys(edit game: App) {
   if ui.is_pressed(:char('x')) or ui.is_pressed(:char('X')) { game.turn(:clockwise) }
   if ui.is_pressed(:enter) { game.next_slice() }
   if ui.is_pressed(:char('n')) { game.open_page = :notebook }
+  if ui.is_pressed(:char('b')) { game.open_page = :bests }
   if ui.is_pressed(:char('?')) { game.open_page = :help }
   if ui.is_pressed(:char('t')) { game.take_hint() }
   if ui.is_pressed(:char('r')) { game.restart() }
@@ -174,7 +183,7 @@ fn advice_line(game: App, plan: Layout) {
   // The keys are split by hand, since wrapping could part one from its meaning.
   gap = if plan == :narrow { "\n" } else { " · " }
   if game.crossing.is_across() {
-    keys = "Enter for the next slice · n notebook{gap}r restart · ? help · q quit"
+    keys = "Enter for the next slice · n notebook{gap}b bests · r restart · ? help · q quit"
     return message(keys, Style {}, plan.advice_rows)
   }
 

@@ -1,4 +1,5 @@
 // A Session runs the view with no terminal.
+import ./bests { Bests, Score }
 import ./notebook
 import ./puzzle { Puzzle }
 import ./samples { game_on, jumbled_game }
@@ -675,4 +676,46 @@ test "the help and the notebook scroll a line at a time by the arrows, j and k" 
   bottom = page_lines(play_on((40, 24), edit game, down.repeat(40)))
   expect bottom == all.last_items(top.size) and all.size > top.size
   expect game.crossing.pose == pose
+}
+
+test "b opens and closes the bests, which say so if there are none" {
+  expect screen_after("b").contains("No bests yet")
+  expect screen_after("bxl{each("b", "q", "\x1b")}") == screen_after("")
+}
+
+test "the help names b, and so do the keys once the mote is across" {
+  var game = game_on([])
+  expect prose(screen_after("?")).contains("b list your best crossings")
+  expect play_on(each((80, 24), (40, 24)), edit game, "L").contains("b bests · r restart")
+}
+
+test "the bests have the present seed first, then rising seeds and slices, and can all be read" {
+  set_time_limit(120s)
+  var kept = Bests.new()
+  for (seed, number) in [(10, 2), (7, 10), (Int.min_value(), 4_000_000_000), (9, 1), (7, 2)] {
+    kept.record(SliceId(seed, number), Score { par: 14, turns: 15, hints: 1 })
+  }
+
+  for number in reverse 1..=12 {
+    kept.record(SliceId(11, number), Score { par: 8, turns: 8, hints: 0 })
+  }
+
+  game = App.new(SliceId(7, 1), bests: kept)
+  expected = [
+    "Seed 7, slice 2: Granite par 14 · 15 turns, 1 hint",
+    "Seed 7, slice 10: Mica schist par 14 · 15 turns, 1 hint",
+    "Seed -9223372036854775808, slice 4000000000: Mica schist par 14 · 15 turns, 1 hint",
+    "Seed 9, slice 1: Garnet gneiss par 14 · 15 turns, 1 hint",
+    "Seed 10, slice 2: Granite par 14 · 15 turns, 1 hint",
+    "Seed 11, slice 1: Garnet gneiss par 8 · 8 turns, 0 hints",
+  ].join(" ")
+  for size in [(40, 24), (80, 24), (80, 60)] {
+    words = prose(read_page(size, game, "b").join(" "))
+    expect words.starts_with(expected) and words.count("Seed") == 17
+    expect words.ends_with("Seed 11, slice 12: Skarn marble par 8 · 8 turns, 0 hints escape close")
+  }
+
+  expect scroll_through((40, 24), game, "b\x1b[B\x1b[B\x1b[B\x1b[A")[0]
+    .lines()[1]
+    .contains("slice 10")
 }
