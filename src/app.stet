@@ -6,12 +6,14 @@ import ./hint { Hint }
 import ./notebook { Notebook, Specimen }
 import ./optics { Mineral }
 import ./puzzle { Puzzle }
+import ./save { Place, Save }
 import ./slice { Direction, Move, Spin }
 import ./slice_id { SliceId }
 
 // What the last key did, if that needs saying.
 pub type Notice =
   | welcome
+  | welcome_back
   | quiet
   | too_bright
   | edge_of_slide
@@ -34,7 +36,7 @@ pub type App {
   pub readonly earlier_best: Score? = none,
   pub readonly facing: Direction = :right,
   pub readonly hint: Hint? = none,
-  pub readonly hints_taken: Int = 0,
+  pub readonly hints_taken: Size = 0,
   pub open_page: Page? = none,
   puzzle: Puzzle,
 }
@@ -164,6 +166,49 @@ pub fn App.with_puzzle(slice_id: SliceId, take first: Puzzle) -> App {
   claim result.notebook.specimens.is_empty()
 
   App { slice_id, crossing: Crossing.new(first), puzzle: first }
+}
+
+// Opens the saved place, or the next slice if the mote was across.
+pub fn App.resumed(take saved: Save) -> App {
+  claim is_on_target(result.slice_id, result.crossing, result.puzzle)
+  claim identical((result.notebook, result.bests), (saved.notebook, saved.bests))
+  claim result.hint is none
+
+  // It's just where the player left off, unless no player could have been there.
+  claim if saved.place.pose.spot.x < slice.width - 1 {
+    (place, now) = (saved.place, result.crossing)
+    if now.ground.can_stand(place.pose)
+        and not slice.is_cut_off(now.ground, place.pose)
+        and slice.needs_turns(now.ground, place.pose, now.fewest_turns - place.turns) {
+      result.to_save().place == place
+    } else {
+      result.to_save().place == Place { ..place, pose: slice.start, turns: 0, hints: 0 }
+    }
+  }
+
+  Save { place, notebook, bests } = take saved
+  if place.pose.spot.is_across() {
+    return App { ..App.new(place.slice_id.next(), notebook, bests), notice: :welcome_back }
+  }
+
+  afresh = App { ..App.new(place.slice_id, notebook, bests), notice: :welcome_back }
+  crossing = Crossing.resumed(afresh.puzzle, place.pose, place.turns) else return afresh
+  App { ..afresh, crossing, hints_taken: place.hints }
+}
+
+pub fn App.to_save(self) -> Save {
+  claim identical((result.notebook, result.bests), (@notebook, @bests))
+  claim result.place.slice_id == @slice_id and result.place.pose == @crossing.pose
+  claim result.place.turns == @crossing.turns and result.place.hints == @hints_taken
+
+  place = Place {
+    slice_id: @slice_id,
+    pose: @crossing.pose,
+    turns: @crossing.turns,
+    hints: @hints_taken,
+  }
+
+  Save { place, notebook: @notebook, bests: @bests }
 }
 
 pub fn App.score(self) -> Score {

@@ -52,3 +52,31 @@ test "seeds give the slices that they always have, spot for spot" {
   crossing = App.new(SliceId(seed, slice_number)).crossing
   expect crossing.fewest_turns == par and fingerprint(crossing.ground) == known
 }
+
+// A save with a crystal and a best from another game.
+fn saved_at(place: Place) -> Save {
+  var game = samples.game_on([(:garnet, 0)])
+  for _ in 0..3 { game.dash(:right) }
+  expect game.notebook.specimens.size == 1 and game.bests.scores.size == 1
+  Save { ..game.to_save(), place }
+}
+
+fn start_of(slice_id: SliceId) -> Place {
+  Place { slice_id, pose: slice.start, turns: 0, hints: 0 }
+}
+
+test "a game that was across carries on at the next slice, and after the highest at the first" {
+  set_time_limit(120s)
+  (number, next) = each((6, 7), (4_000_000_000, 1))
+  pose = slice.Pose { spot: slice.Spot { x: 77, y: 3 }, angle: 9 }
+  game = App.resumed(saved_at(Place { slice_id: SliceId(7, number), pose, turns: 50, hints: 2 }))
+  expect game.to_save() == saved_at(start_of(SliceId(7, next))) and game.notice == :welcome_back
+}
+
+test "a place that's bright, or would beat par, starts its slice afresh and keeps the rest" {
+  set_time_limit(120s)
+  (x, angle, turns) = each((2, 0, 5), (76, 0, 13))
+  pose = slice.Pose { spot: slice.Spot { x, y: 18 }, angle }
+  game = App.resumed(saved_at(Place { slice_id: SliceId(6, 2), pose, turns, hints: 2 }))
+  expect game.to_save() == saved_at(start_of(SliceId(6, 2))) and game.notice == :welcome_back
+}

@@ -2,7 +2,7 @@
 import ./slice_id { SliceId }
 
 // Par is kept too, since the slice would have to be made again to find it.
-pub data Score { par: Size, turns: Int, hints: Int }
+pub data Score { par: Size, turns: Size, hints: Size }
 
 pub fn Score.beats(self, other: Score) -> Bool { (@turns, @hints) < (other.turns, other.hints) }
 

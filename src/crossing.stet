@@ -1,13 +1,14 @@
 // One attempt to cross a slice. Only this module can move the mote or turn the stage.
 import ./optics { Grain }
 import ./puzzle { Puzzle }
-import ./slice { Move, Pose, Slice, leads_across, needs_turns, turns_in }
+import ./search
+import ./slice { Move, Pose, Slice, is_cut_off, leads_across, needs_turns, turns_in }
 
 pub type Crossing {
   pub readonly ground: Slice,
   pub readonly fewest_turns: Size,
   pub readonly pose: Pose = slice.start,
-  pub readonly turns: Int = 0,
+  pub readonly turns: Size = 0,
 
   // Take back every move so far, and then follow the puzzle's solution.
   way_on: ProofOnly<List<Move>>,
@@ -33,6 +34,39 @@ pub fn Crossing.new(puzzle: Puzzle) -> Crossing {
     fewest_turns: puzzle.fewest_turns(),
     way_on: proof_only(puzzle.solution),
   }
+}
+
+// Carries on from the middle of a crossing. Returns none if no player could have been there.
+pub fn Crossing.resumed(puzzle: Puzzle, pose: Pose, turns: Size) -> Crossing? {
+  spec par = turns_in(puzzle.solution)
+  claim (result is not none)
+    == (puzzle.ground.can_stand(pose)
+      and not is_cut_off(puzzle.ground, pose)
+      and needs_turns(puzzle.ground, pose, par - turns))
+  claim if result is some(resumed) {
+    resumed.ground == puzzle.ground
+      and resumed.fewest_turns == par
+      and resumed.pose == pose
+      and resumed.turns == turns
+  }
+
+  if not puzzle.ground.can_stand(pose) { return none }
+  way = try search.way_across(puzzle.ground, pose)
+  if turns + search.turn_count(way) < puzzle.fewest_turns() { return none }
+  Crossing {
+    ground: puzzle.ground,
+    fewest_turns: puzzle.fewest_turns(),
+    pose,
+    turns,
+    way_on: proof_only(way),
+  }
+}
+
+// Wherever a player leaves off, they can carry on from just there.
+pub proof fn any_crossing_can_be_resumed(puzzle: Puzzle, left: Crossing) {
+  require left.ground == puzzle.ground and left.fewest_turns == turns_in(puzzle.solution)
+
+  claim Crossing.resumed(puzzle, left.pose, left.turns) is not none
 }
 
 pub fn Crossing.underfoot(self) -> Grain? { @ground.grain_at(@pose.spot) }

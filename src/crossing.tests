@@ -24,3 +24,18 @@ test "after any moves, the search still finds a way across" (head_start: u8, mov
   for move in puzzle.solution.first_items(head_start % 16) + moves { _ = crossing.attempt(move) }
   expect search.way_across(crossing.ground, crossing.pose) is not none
 }
+
+test "a crossing isn't resumed on a dark grain that's walled in" {
+  var ground = Slice.bare()
+  middle = slice.Spot { x: 5, y: 5 }
+  for direction in slice.Direction.all {
+    wall = middle.neighbor(direction) else panic("it's on the slide")
+    ground.lay(wall, Grain { id: 0, mineral: :olivine, extinction: 9 })
+  }
+
+  ground.lay(middle, Grain { id: 1, mineral: :olivine, extinction: 0 })
+  walled = Puzzle.of(ground) else panic("the glass leads across")
+  expect Crossing.resumed(walled, Pose { spot: middle, angle: 0 }, 20) is none
+  expect Crossing.resumed(walled, Pose { spot: slice.Spot { x: 5, y: 4 }, angle: 9 }, 20)?.turns
+    == 20
+}

@@ -156,7 +156,7 @@ fn notice_line(game: App, look: Look, plan: Layout) {
 }
 
 table notice_color(notice: Notice) -> tui.Color {
-  :welcome or :quiet                               => :usual
+  :welcome or :welcome_back or :quiet              => :usual
   :too_bright or :edge_of_slide or :turn_refused   => :yellow
   :sketched or :sketched_earlier or :recognized(_) => :cyan
   :already_sketched                                => :cyan
@@ -168,6 +168,9 @@ fn notice_text(notice: Notice, look: Look) -> Text {
     :welcome if look == :stencil =>
       "Head right, blinking mote. Filled-in grains are bright: stand only on the rest."
     :welcome => "You're the blinking mote. Reach the right edge, on dark and dim grains only."
+    :welcome_back if look == :stencil =>
+      "Welcome back. Filled-in grains are bright: stand only on the rest."
+    :welcome_back => "Welcome back. Reach the right edge, on dark and dim grains only."
     :quiet => ""
     :too_bright => "Too bright to stand on. Turn the stage, or find another way."
     :edge_of_slide => "That's the edge of the slide."

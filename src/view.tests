@@ -1,4 +1,5 @@
 // A Session runs the view with no terminal.
+import random
 import ./bests { Bests, Score }
 import ./notebook
 import ./puzzle { Puzzle }
@@ -718,4 +719,40 @@ test "the bests have the present seed first, then rising seeds and slices, and c
   expect scroll_through((40, 24), game, "b\x1b[B\x1b[B\x1b[B\x1b[A")[0]
     .lines()[1]
     .contains("slice 10")
+}
+
+test "a game that's carried on says welcome back, and explains filling in just if there is any" {
+  set_time_limit(120s)
+  var game = App.resumed(App.new(SliceId(7, 1)).to_save())
+  for look in Look.all {
+    _ = expect_all_said((40, 24), game, look)
+    screen = play_on((80, 24), edit game, "", look)
+    expect screen.contains("\n Welcome back")
+    expect_fill_explained([screen], look == :stencil)
+  }
+}
+
+// Each sitting makes its slice again, which is too slow for generated inputs.
+test "leaving and carrying on changes nothing, but for the trail" {
+  set_time_limit(120s)
+  var whole = App.new(SliceId(7, 1)), rng = random.new(each(1, 2))
+  follow_best_way(edit whole)
+  whole.restart()
+  var parted = copy whole
+  for _ in 0..4 {
+    parted = App.resumed(parted.to_save())
+    expect parted.hint is none
+    for _ in 0..8 {
+      (direction, spin) = (Direction.all[rng.below(4)], slice.Spin.all[rng.below(2)])
+      whims: [Whim; 5] = [:ask, :walk_to_turn, :step(direction), :dash(direction), :turn(spin)]
+      whim = whims[rng.below(whims.size)]
+      act(edit whole, whim)
+      act(edit parted, whim)
+      expect parted.to_save() == whole.to_save()
+    }
+  }
+
+  follow_best_way(edit whole)
+  follow_best_way(edit parted)
+  expect parted.to_save() == whole.to_save() and result_lines(parted) == result_lines(whole)
 }
