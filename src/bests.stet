@@ -1,4 +1,5 @@
 // The player's best crossing of each slice.
+import bytes { Bytes }
 import ./slice_id { SliceId }
 
 // Par is kept too, since the slice would have to be made again to find it.
@@ -16,6 +17,8 @@ pub spec fn is_as_good(score: Score, other: Score) -> Bool {
 }
 
 pub type Bests { pub readonly scores: Map<SliceId, Score> = Map() }
+
+pub Bests is Bytes
 
 // Whether every slice that had a best still has one, which is at least as good.
 pub spec fn are_no_worse(now: Bests, before: Bests) -> Bool {
@@ -44,4 +47,13 @@ pub fn Bests.record(edit self, slice_id: SliceId, score: Score) {
 
   if @scores.get(slice_id) is some(best) and not score.beats(best) { return }
   @scores[slice_id] = score
+}
+
+pub fn Bests.merge(edit self, other: Bests) {
+  claim are_no_worse(self, old self) and are_no_worse(self, other)
+  claim every slice_id, best in @scores {
+    (old @scores).get(slice_id) == best or other.scores.get(slice_id) == best
+  }
+
+  for slice_id, score in other.scores { @record(slice_id, score) }
 }

@@ -1,4 +1,5 @@
 // The player's record of the minerals. A grain is studied by standing on it while it's fully dark.
+import bytes { Bytes }
 import ./optics { Angle, Grain, Mineral }
 import ./slice_id { SliceId }
 
@@ -13,6 +14,8 @@ fn specimen_of(slice_id: SliceId, grain: Grain) -> Specimen {
 
 // It's a set, so no crystal is counted twice.
 pub type Notebook { pub readonly specimens: Set<Specimen> = Set() }
+
+pub Notebook is Bytes
 
 pub fn Notebook.new() -> Notebook { Notebook {} }
 
@@ -54,6 +57,8 @@ pub fn Notebook.observe(edit self, slice_id: SliceId, grain: Grain, angle: Angle
 
   grain.light(angle) == :dark and @specimens.add(specimen_of(slice_id, grain))
 }
+
+pub fn Notebook.merge(edit self, other: Notebook) { @specimens.add_all(other.specimens) }
 
 pub table field_note(mineral: Mineral) -> Str {
   :quartz      => "Clear white or gray, with no lines. Slow to brighten, so it's kind."

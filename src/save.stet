@@ -1,5 +1,7 @@
-// What the game remembers from one sitting to the next.
-import ./bests { Bests }
+// What the game remembers from one sitting to the next, and how that's written.
+import bytes { Bytes }
+import crc
+import ./bests { Bests, are_no_worse }
 import ./notebook { Notebook }
 import ./slice { Pose }
 import ./slice_id { SliceId }
@@ -7,3 +9,64 @@ import ./slice_id { SliceId }
 pub data Place { slice_id: SliceId, pose: Pose, turns: Size, hints: Size }
 
 pub data Save { place: Place, notebook: Notebook, bests: Bests }
+
+pub Save is Bytes { is_saved = true }
+
+pub data Damaged {}
+
+const checksum_size = 4
+
+// A checksum comes first, since a changed byte could otherwise read as a best that nobody made.
+fn encode(saved: Save) -> List<u8> {
+  claim decode(result) == saved
+
+  body = bytes.encode(saved)
+  var contents = List<u8>()
+  contents.put_be32(crc.crc32(0, body))
+  contents + body
+}
+
+// Returns none if the contents are damaged.
+pub fn decode(contents: [u8]) -> Save? {
+  checksum = try contents.be32(0)
+  body = contents[checksum_size..]
+  if crc.crc32(0, body) != checksum { return none }
+  bytes.try_decode<Save>(body)
+}
+
+// Whether every crystal is still there, and no best is lost or worse.
+spec fn keeps_all(now: Save, before: Save) -> Bool {
+  now.notebook.specimens.has_all(before.notebook.specimens)
+    and are_no_worse(now.bests, before.bests)
+}
+
+// Whether each crystal and each best is from one of these two.
+spec fn invents_nothing(now: Save, first: Save, second: Save) -> Bool {
+  are_crystals_real = every specimen in now.notebook.specimens {
+    first.notebook.specimens.has(specimen) or second.notebook.specimens.has(specimen)
+  }
+
+  are_crystals_real and every slice_id, best in now.bests.scores {
+    first.bests.scores.get(slice_id) == best or second.bests.scores.get(slice_id) == best
+  }
+}
+
+// Returns what the file should hold once this game is saved. `contents` is what it holds now, which
+// other games may have added to, or none if there's no file.
+pub fn updated(contents: [u8]?, game: Save) -> List<u8> {
+  claim fails == (contents is some(held) and decode(held) is none)
+  claim if succeeds and contents is none { decode(result) == game }
+  claim if succeeds and contents is some(held) and decode(held) is some(before) {
+    decode(result) is some(now)
+      and now.place == game.place
+      and keeps_all(now, before)
+      and keeps_all(now, game)
+      and invents_nothing(now, before, game)
+  }
+
+  var merged = decode(contents else return encode(game)) else fail Damaged {}
+  merged.place = game.place
+  merged.notebook.merge(game.notebook)
+  merged.bests.merge(game.bests)
+  encode(merged)
+}

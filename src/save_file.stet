@@ -1,0 +1,30 @@
+// The file that the game is saved in. Several games may share it.
+import io
+import settings
+import ./save { Save }
+
+// How long a save waits for another game's. The screen stands still meanwhile, and after a signal
+// the program has only a little longer than this.
+const turn_wait = 3s
+
+pub data SaveFile { folder: Path }
+
+// Returns none if the environment names no place for it.
+pub fn locate() -> SaveFile? {
+  folder = settings.path("XDG_STATE_HOME/crystals") else settings.path("HOME/.local/state/crystals")
+  SaveFile { folder: try folder }
+}
+
+pub fn SaveFile.path(self) -> Path { "{@folder}/save" }
+
+// Returns none if nothing has been saved.
+pub fn SaveFile.load(self) -> Save? {
+  contents = io.read(@path()) catch io.Error { reason: :missing | :not_folder, .. } { return none }
+  save.decode(contents) else fail save.Damaged {}
+}
+
+// Adds the game to whatever the file holds by now.
+pub fn SaveFile.store(self, game: Save) {
+  io.make_folders(@folder)
+  io.update(@path(), wait: turn_wait, contents => save.updated(contents, game))
+}

@@ -1,0 +1,64 @@
+import system { FakeDisk, FakeEnv }
+import ./samples
+
+with Fs, Disk, FileInfo, FileControl = FakeDisk.new()
+
+fn in_state_folder() -> SaveFile { SaveFile { folder: "state/crystals" } }
+
+// A game that's this many dashes into a slice of two garnets.
+fn game_after(dashes: Int) -> Save {
+  var game = samples.game_on([(:garnet, 0), (:garnet, 0)])
+  for _ in 0..dashes { game.dash(:right) }
+  game.to_save()
+}
+
+test "the file is under XDG_STATE_HOME, or else HOME, or else nowhere"
+    with Env = FakeEnv { vars: Map(), arguments: [] } {
+  expect locate() is none
+  Env.vars["HOME"] = "/home/ada"
+  expect locate()?.path().display() == "/home/ada/.local/state/crystals/save"
+  Env.vars["XDG_STATE_HOME"] = ""
+  expect locate()?.path().display() == "/home/ada/.local/state/crystals/save"
+  Env.vars["XDG_STATE_HOME"] = "/state"
+  expect locate()?.path().display() == "/state/crystals/save"
+}
+
+test "what's stored is loaded, from just one file" {
+  file = in_state_folder()
+  expect file.load() is none
+  file.store(game_after(1))
+  file.store(game_after(4))
+  expect file.load() == game_after(4) and Fs.files.keys() == ["state/crystals/save"]
+}
+
+test "a state folder that's a file has nothing saved, and can't be saved in" {
+  Fs.files["state"] = []
+  expect in_state_folder().load() is none
+  expect in_state_folder().store(game_after(1)) fails io.Error { .. }
+}
+
+test "a file that can't be read isn't taken for missing, and isn't replaced" {
+  file = in_state_folder()
+  file.store(game_after(1))
+  Fs.denied = ["state/crystals/save"]
+  expect file.load() fails io.Error { reason: :denied, .. }
+  expect file.store(game_after(4)) fails io.Error { reason: :denied, .. }
+  Fs.denied = []
+  expect file.load() == game_after(1)
+}
+
+test "a power cut during a save leaves the old one or the new, whole" {
+  (file, before, after) = (in_state_folder(), game_after(1), game_after(4))
+  file.store(before)
+  Disk.power_loss_after = each(0..12)
+  is_stored = {
+    file.store(after)
+    true
+  } catch _ {
+    false
+  }
+
+  Disk.restart(each(0..6))
+  loaded = file.load()
+  expect loaded == after or loaded == before and not is_stored
+}
