@@ -1,23 +1,31 @@
-// crystals [--seed N] [--slice N]
+// crystals [--seed N | --new] [--slice N] [--no-save]
 //
 // Plays When the Crystals Go Dark on the terminal.
 import cli
 import io
 import screen_io { ScreenIo }
+import settings
 import terminal
 import extra/term_ui as ui
 import ./app { App }
 import ./eyepiece { Look }
+import ./save { Save }
+import ./save_file { SaveFile }
 import ./slice_id { SliceId, SliceNumber }
 import ./view
 
 // Cross a slice of rock under a polarizing microscope, walking only on dark grains.
 data Options {
-  seed: Int?,              // play the same slices as another game with this seed
-  slice: SliceNumber = 1,  // begin at this slice
-}
+  seed: Int?,           // play the same slices as another game with this seed
+  slice: SliceNumber?,  // begin at this slice
+  new: Bool,            // draw a new seed, and keep the notebook and the bests
+  no_save: Bool,        // neither read nor write the saved game
+} where not new or seed is none, "--new can't go with --seed"
 
 Options is cli.Cli { seed as "--seed N", slice as "--slice N" }
+
+// Nothing writes to the file without merging.
+claim never uses files except [SaveFile.load, SaveFile.store]
 
 // A seed that the program picks is short, so that it's easy to pass on.
 const seed_choices = 1_000_000
@@ -25,15 +33,53 @@ const seed_choices = 1_000_000
 // How long the program has to finish after a signal such as SIGTERM.
 const time_to_stop = 5s
 
-// Takes over the terminal, runs the view until it ends, and then puts the terminal back.
-fn run_on_screen(edit app: App) -> ui.Ending {
+// `file` is none if the game isn't to be saved. `save_error` says why the latest save failed.
+type Sitting { game: App, file: SaveFile?, save_error: Text? = none }
+
+fn Sitting.save(edit self) {
+  file = @file else return
+  @save_error = none
+  file.store(@game.to_save()) catch e { @save_error = "{e}" }
+}
+
+fn draw_seed(other_than: Int?) -> Int {
+  loop {
+    seed = Random.below(seed_choices)
+    if seed != other_than { return seed }
+  }
+}
+
+fn first_game(options: Options, take saved: Save?) -> App {
+  claim if saved is some(kept) {
+    identical((result.notebook, result.bests), (kept.notebook, kept.bests))
+  }
+
+  number = options.slice else 1
+  earlier = saved else return App.new(SliceId(options.seed else draw_seed(none), number))
+  if options.seed is none and options.slice is none and not options.new {
+    return App.resumed(earlier)
+  }
+
+  saved_seed = earlier.place.slice_id.seed
+  seed = if options.new { draw_seed(saved_seed) } else { options.seed else saved_seed }
+  App.new(SliceId(seed, number), earlier.notebook, earlier.bests)
+}
+
+// Takes over the terminal, runs the view until it ends, saves, and then puts the terminal back.
+fn run_on_screen(edit sitting: Sitting) -> ui.Ending {
   look: Look = if terminal.palette(:output) is :ansi256 | :true_color { :shaded } else { :stencil }
   (ending, received) = terminal.full_screen(time_to_stop, screen => with ScreenIo = screen.io() {
-    ui.run(
-      edit app,
+    outcome = ui.run(
+      edit sitting,
       ui.Options { uses_mouse: false },
-      (edit draft, edit provider) => with ui.View = edit provider { view.show(edit draft, look) },
+      (edit draft, edit provider) => with ui.View = edit provider {
+        view.show(edit draft.game, look)
+      },
     )
+
+    // Signals are still caught here, so a second hangup can't cut the save short.
+    as_cleanup(() => sitting.save())
+    outcome
   })
 
   // If a signal stopped the program, it exits by that signal once main has returned.
@@ -41,17 +87,39 @@ fn run_on_screen(edit app: App) -> ui.Ending {
   ending
 }
 
-fn main() -> u8 {
+fn say_goodbye(sitting: Sitting) {
+  last = sitting.game.slice_id
+  Console.print("To play this slice again: crystals --seed {last.seed} --slice {last.number}")
+  if sitting.save_error is some(reason) {
+    io.print_error("crystals: can't save the game: {reason}")
+  } else if sitting.file is not none {
+    Console.print("Your game is saved. To carry on, run crystals with no options.")
+  }
+}
+
+pub fn main() -> u8 {
   options = cli.read<Options>("crystals") catch e { return cli.report(e) }
-  var app = App.new(SliceId(options.seed else Random.below(seed_choices), options.slice))
-  ending = run_on_screen(edit app) catch e {
+  file = if options.no_save {
+    none
+  } else {
+    save_file.locate() catch e { return settings.report(e) }
+  }
+
+  saved = file?.load() catch e {
+    return io.report(
+      1,
+      "crystals: can't read the saved game: {e}. To play without it, use --no-save",
+    )
+  }
+
+  var sitting = Sitting { game: first_game(options, saved), file }
+  ending = run_on_screen(edit sitting) catch e {
     return io.report(1, "crystals: can't use the terminal: {e}")
   }
 
-  last = app.slice_id
-  Console.print("To play this slice again: crystals --seed {last.seed} --slice {last.number}")
+  say_goodbye(sitting)
   match ending {
-    :quit => 0
+    :quit => if sitting.save_error is none { 0 } else { 1 }
     :interrupted => 130  // as a shell reports Ctrl-C
   }
 }

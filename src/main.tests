@@ -3,6 +3,7 @@ import sockets { FakeSignals }
 import system { FakeEnv, FakeLog, FakeStdin, FakeStdout }
 import unix { FakeTerminal }
 import extra/tui
+import ./samples
 import ./screens
 import ./search
 import ./slice
@@ -47,22 +48,13 @@ test "a slice number that's out of range is refused, with the true range" {
   expect main() == 2 and Log.lines.any(line => line.contains("--slice must be 1 to 4000000000"))
 }
 
-table key_for(move: slice.Move) -> Str {
-  :step(:left)             => "h"
-  :step(:down)             => "j"
-  :step(:up)               => "k"
-  :step(:right)            => "l"
-  :turn(:counterclockwise) => "z"
-  :turn(:clockwise)        => "x"
-}
-
 test "the options that it prints are accepted, even after the highest slice" {
   set_time_limit(120s)
   run_as_written()
   ground = App.new(SliceId(7, 4_000_000_000)).crossing.ground
   way = search.way_across(ground, slice.start) else panic("there's a way across")
   Env.arguments = ["--seed", "7", "--slice", "4000000000"]
-  Stdin.after(1s, "{way.map(move => key_for(move)).join("")}\rq")
+  Stdin.after(1s, "{way.map(move => samples.key_for(move)).join("")}\rq")
   expect main() == 0
 
   words = Stdout.out.cut_bytes("again: crystals ").1 else panic("it printed no options")

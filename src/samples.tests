@@ -40,3 +40,12 @@ pub fn jumbled_game(seed: Int) -> App {
 pub fn game_on(kinds: [(Mineral, Phase)]) -> App {
   App.with_puzzle(SliceId(7, 1), Puzzle.of(bands(kinds)) else panic("the bands can be crossed"))
 }
+
+pub table key_for(move: slice.Move) -> Str {
+  :step(:left)             => "h"
+  :step(:down)             => "j"
+  :step(:up)               => "k"
+  :step(:right)            => "l"
+  :turn(:counterclockwise) => "z"
+  :turn(:clockwise)        => "x"
+}

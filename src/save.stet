@@ -12,8 +12,6 @@ pub data Save { place: Place, notebook: Notebook, bests: Bests }
 
 pub Save is Bytes { is_saved = true }
 
-pub data Damaged {}
-
 const checksum_size = 4
 
 // A checksum comes first, since a changed byte could otherwise read as a best that nobody made.
@@ -52,19 +50,19 @@ spec fn invents_nothing(now: Save, first: Save, second: Save) -> Bool {
 }
 
 // Returns what the file should hold once this game is saved. `contents` is what it holds now, which
-// other games may have added to, or none if there's no file.
-pub fn updated(contents: [u8]?, game: Save) -> List<u8> {
-  claim fails == (contents is some(held) and decode(held) is none)
-  claim if succeeds and contents is none { decode(result) == game }
-  claim if succeeds and contents is some(held) and decode(held) is some(before) {
-    decode(result) is some(now)
+// other games may have added to, or none if there's no file. Returns none if it's damaged.
+pub fn updated(contents: [u8]?, game: Save) -> List<u8>? {
+  claim (result is none) == (contents is some(held) and decode(held) is none)
+  claim if result is some(written) and contents is none { decode(written) == game }
+  claim if result is some(written) and contents is some(held) and decode(held) is some(before) {
+    decode(written) is some(now)
       and now.place == game.place
       and keeps_all(now, before)
       and keeps_all(now, game)
       and invents_nothing(now, before, game)
   }
 
-  var merged = decode(contents else return encode(game)) else fail Damaged {}
+  var merged = try decode(contents else return encode(game))
   merged.place = game.place
   merged.notebook.merge(game.notebook)
   merged.bests.merge(game.bests)

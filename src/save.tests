@@ -29,13 +29,13 @@ test "two games that save in turn leave all that one would have, at the last one
   first: List<Find>,
   second: List<Find>,
 ) {
-  contents = updated(updated(none, game_with(first, 1)), game_with(second, 2))
+  contents = updated(encode(game_with(first, 1)), game_with(second, 2)) else panic("it's whole")
   expect decode(contents) == game_with(first + second, 2)
 }
 
 test "a file that's cut short, added to or changed in any bit is damaged, and isn't replaced" {
   game = game_with([:crystal(1, 2), :crossing(1, 3, 2)])
-  whole = updated(none, game)
+  whole = encode(game)
   var damaged: List<List<u8>> = [concat(["hello"]), whole + [0], List.filled(4, u8(0))]
   for at in 0..whole.size {
     damaged.push(copy whole[..at])
@@ -46,5 +46,5 @@ test "a file that's cut short, added to or changed in any bit is damaged, and is
     }
   }
 
-  for contents in damaged { expect updated(contents, game) fails Damaged {} }
+  for contents in damaged { expect updated(contents, game) is none }
 }

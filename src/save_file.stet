@@ -9,6 +9,12 @@ const turn_wait = 3s
 
 pub data SaveFile { folder: Path }
 
+pub data DamagedFile { path: Text }
+
+pub DamagedFile is Shown {
+  fn text(self) -> LogLine { "{@path} is damaged" }
+}
+
 // Returns none if the environment names no place for it.
 pub fn locate() -> SaveFile? {
   folder = settings.path("XDG_STATE_HOME/crystals") else settings.path("HOME/.local/state/crystals")
@@ -17,14 +23,16 @@ pub fn locate() -> SaveFile? {
 
 pub fn SaveFile.path(self) -> Path { "{@folder}/save" }
 
+fn SaveFile.damaged(self) -> DamagedFile { DamagedFile { path: @path().display() } }
+
 // Returns none if nothing has been saved.
 pub fn SaveFile.load(self) -> Save? {
   contents = io.read(@path()) catch io.Error { reason: :missing | :not_folder, .. } { return none }
-  save.decode(contents) else fail save.Damaged {}
+  save.decode(contents) else fail @damaged()
 }
 
 // Adds the game to whatever the file holds by now.
 pub fn SaveFile.store(self, game: Save) {
   io.make_folders(@folder)
-  io.update(@path(), wait: turn_wait, contents => save.updated(contents, game))
+  io.update(@path(), wait: turn_wait, contents => save.updated(contents, game) else fail @damaged())
 }

@@ -44,7 +44,8 @@ fn main() {
     input_permit: exec.any_input(),
   }
 
-  :started(child) = exec.start("{program} --seed {seed}", options) else panic("it didn't start")
+  :started(child) =
+    exec.start("{program} --no-save --seed {seed}", options) else panic("it didn't start")
   terminal = Exec.stream(child, :input) else panic("it has no terminal")
   var screen = tui.Pane.new(80, 24, 0)
   for index, kind in Rock.all {

@@ -1,0 +1,239 @@
+// Sittings of the real main, one after another or side by side, on a simulated machine. Each begins
+// by making a slice, which is slow, so a test reads the file where it needn't see the screen.
+import extra/tui
+import server/scenarios { HostProcess, becomes_true, read_file_bytes, start_command, write_file }
+import ./app { App }
+import ./main
+import ./samples
+import ./save { Place, Save }
+import ./search
+import ./slice { Pose, Spot }
+import ./slice_id { SliceId }
+
+const path = "/state/crystals/save"
+
+// These sketch a muscovite on slice 2 of seed 6.
+const seven_keys = "xxxxxll"
+const on_muscovite = Pose { spot: Spot { x: 2, y: 18 }, angle: 5 }
+
+fn on_a_machine(scene: fn()) {
+  settings = ["XDG_STATE_HOME=/state", "TERM=xterm-256color", "COLORTERM=truecolor"]
+  scenarios.run(main.main, autostart: false, settings: settings, scene)
+}
+
+fn screen(game: HostProcess) -> Text {
+  var pane = tui.Pane.new(80, 24, 0)
+  _ = pane.push(game.terminal_output().bytes)
+  pane.frame(0).text()
+}
+
+// Types the keys, and waits for the screen to show the text.
+fn press(game: HostProcess, keys: Str, expected: Str) {
+  game.type_text(keys)
+  _ = becomes_true(2s, () => screen(game).contains(expected))
+  expect screen(game).contains(expected)
+}
+
+fn start(options: Str, expected: Str = "Slice") -> HostProcess {
+  game = start_command(options, has_terminal: true)
+  press(game, "", expected)
+  game
+}
+
+// Returns what's printed once the screen has been left.
+fn quit(game: HostProcess, exit_code: Int = 0) -> Text {
+  game.type_text("q")
+  expect game.wait_for_exit(10s) == exit_code
+  game.terminal_output().cut_text("\x1b[?1049l").1 else panic("it didn't leave the screen")
+}
+
+fn saved() -> Save {
+  save.decode(read_file_bytes(path) else panic("there's no file")) else panic("it's damaged")
+}
+
+// Returns the keys for a best way across from this pose.
+fn winning_keys(slice_id: SliceId, from: Pose = slice.start) -> Text {
+  way = search.way_across(App.new(slice_id).crossing.ground, from) else panic("there's a way")
+  way.map(move => samples.key_for(move)).join("")
+}
+
+test "with no options, the game carries on where it was left" with scenarios {
+  set_time_limit(240s)
+  on_a_machine(() => {
+    first = start("--seed 6 --slice 2")
+    press(first, "{seven_keys}t", "the trail")
+    goodbye = quit(first)
+    expect goodbye.contains("To play this slice again: crystals --seed 6 --slice 2")
+    expect goodbye.contains("Your game is saved. To carry on, run crystals with no options.")
+
+    second = start("", "Welcome back")
+    expect screen(second).contains("Slice 2: Granite") and not screen(second).contains("trail")
+    expect screen(second).contains("stage 25° · turns 5 · par 14")
+    press(second, "n", "0 of 9")
+    expect screen(second).count("A sketch, with no name yet") == 1
+    press(second, "nhl", "You've already sketched this crystal. Find another like it.")
+    press(second, "x", "stage 30° · turns 6")
+    press(second, "x", "The stage won't turn further")
+    press(second, winning_keys(SliceId(6, 2), Pose { ..on_muscovite, angle: 6 }), "with 1 hint!")
+  })
+}
+
+test "Ctrl-C, SIGTERM and SIGHUP save just as q does" with scenarios {
+  set_time_limit(240s)
+  on_a_machine(() => {
+    game = start("--seed 6 --slice 2")
+    press(game, "{seven_keys}t", "the trail")
+    match each("q", "\x03", "term", "hup") {
+      "term" => game.signal(:term)
+      "hup" => game.signal(:hup)
+      key => game.type_text(key)
+    }
+
+    expect game.wait_for_exit(10s) is not none and saved().notebook.specimens.size == 1
+    expect saved().place
+      == Place { slice_id: SliceId(6, 2), pose: on_muscovite, turns: 5, hints: 1 }
+  })
+}
+
+test "a crystal counts once in any number of sittings, and another seed's is another"
+    with scenarios {
+  set_time_limit(240s)
+  on_a_machine(() => {
+    first = start("--seed 6 --slice 2")
+    press(first, seven_keys, "You sketch this dark grain")
+    _ = quit(first)
+    expect screen(start("NO_COLOR=1", "Welcome back")).contains("Filled-in grains are bright")
+
+    second = start("--seed 6 --slice 2", "stage 0° · turns 0")
+    press(second, seven_keys, "You've already sketched this crystal")
+    _ = quit(second)
+    expect saved().notebook.recognized_count() == 0
+    press(start("--seed 23 --slice 2"), "xxxxxxll", "You recognize muscovite!")
+  })
+}
+
+test "each crossing is compared with the best from earlier sittings" with scenarios {
+  set_time_limit(240s)
+  on_a_machine(() => {
+    at_par = winning_keys(SliceId(7, 1))
+    for (keys, result) in [
+      ("xz", "Across in 10 turns, 2 over par!"),
+      ("tt", "Across in 8 turns, the fewest possible, with 2 hints! A new best!"),
+      ("t", "Across in 8 turns, the fewest possible, with 1 hint! A new best!"),
+      ("t", "Across in 8 turns, the fewest possible, with 1 hint! Best: 8 turns, 1 hint."),
+      ("xz", "Across in 10 turns, 2 over par! Best: 8 turns, 1 hint."),
+    ] {
+      game = start("--seed 7")
+      press(game, "{keys}{at_par}", " {result}\n")
+      _ = quit(game)
+    }
+
+    next = start("", "Welcome back")
+    expect screen(next).contains("Slice 2: Granite") and screen(next).contains("turns 0")
+    press(next, "b", "Seed 7, slice 1: Garnet gneiss")
+    expect screen(next).contains("par 8 · 8 turns, 1 hint") and screen(next).count("Seed") == 1
+  })
+}
+
+// Writes a save that's across slice 1 of seed 7, with a best and a sketch, and returns it.
+fn write_crossed() -> Save {
+  var game = samples.game_on([(:garnet, 0)])
+  for _ in 0..3 { game.dash(:right) }
+  write_file(path, save.updated(none, game.to_save()) else panic("there's no file to be damaged"))
+  game.to_save()
+}
+
+test "the options start a slice afresh, which becomes the place, and keep the rest" with scenarios {
+  set_time_limit(240s)
+  on_a_machine(() => {
+    before = write_crossed()
+    (options, seed, number, shown) = each(
+      ("--slice 3", some(7), 3, "Slice 3: Gabbro"),
+      ("--seed 6", some(6), 1, "Slice 1"),
+      ("--new", none, 1, "Slice 1"),
+      ("--new --slice 2", none, 2, "Slice 2"),
+    )
+    game = start(options, shown)
+    expect screen(game).contains("You're the blinking mote")
+    if number == 3 { expect screen(game).contains("par 20") }
+    press(game, "n", "A sketch")
+    press(game, "nb", "Seed 7, slice 1")
+    press(game, "b", "turns 0")
+    _ = quit(game)
+
+    played = saved().place.slice_id
+    expect played.number == number
+      and if seed is none { played.seed != 7 } else { played.seed == seed }
+    expect saved()
+      == Save { ..before, place: Place { slice_id: played, pose: slice.start, turns: 0, hints: 0 } }
+  })
+}
+
+test "--new with --seed is a usage error" with scenarios {
+  set_time_limit(240s)
+  on_a_machine(() => {
+    refusal = scenarios.run_command("--new --seed 7")
+    expect refusal.exit_code == 2 and refusal.stderr.contains("--new can't go with --seed")
+  })
+}
+
+test "--no-save has no notebook and no bests, and leaves the file as it was" with scenarios {
+  set_time_limit(240s)
+  on_a_machine(() => {
+    _ = write_crossed()
+    before = read_file_bytes(path)
+    game = start("--no-save --seed 7")
+    press(game, "n", "0 of 9")
+    expect not screen(game).contains("A sketch")
+    press(game, "nb", "No bests yet")
+    press(game, "b{winning_keys(SliceId(7, 1))}", "the fewest possible!\n")
+    expect not quit(game).contains("saved") and read_file_bytes(path) == before
+  })
+}
+
+test "two games at once keep each other's crystals, and the last to save decides the place"
+    with scenarios {
+  set_time_limit(240s)
+  on_a_machine(() => {
+    (six, other) = (start("--seed 6 --slice 2"), start("--seed 23 --slice 2"))
+    press(six, seven_keys, "You sketch this dark grain")
+    press(other, "xxxxxxll", "You sketch this dark grain")
+    _ = quit(other)
+    _ = quit(six)
+    next = start("", "stage 25°")
+    press(next, "n", "muscovite, safe for")
+    expect saved().place.slice_id == SliceId(6, 2)
+  })
+}
+
+test "a damaged file is named and left alone, and --no-save still plays" with scenarios {
+  set_time_limit(240s)
+  on_a_machine(() => {
+    _ = write_crossed()
+    whole = read_file_bytes(path) else panic("it was written")
+    damaged = each(copy whole[..whole.size / 2], [], concat(["hello"]))
+    write_file(path, damaged)
+    for options in ["", "--seed 7"] {
+      game = start_command(options, has_terminal: true)
+      expect game.wait_for_exit(10s) == 1
+      [line] = game.terminal_output().lines() else panic("it didn't print just one line")
+      expect line.contains(path) and line.contains("--no-save") and not line.contains("\x1b")
+    }
+
+    _ = quit(start("--no-save --seed 7"))
+    expect read_file_bytes(path) == damaged
+  })
+}
+
+test "a file that's damaged during a game is left alone, and q says so and exits with 1"
+    with scenarios {
+  set_time_limit(240s)
+  on_a_machine(() => {
+    game = start("--seed 7")
+    write_file(path, "hello")
+    goodbye = quit(game, exit_code: 1)
+    expect goodbye.contains("can't save the game: \"{path}\" is damaged")
+      and not goodbye.contains("saved")
+    expect scenarios.read_file(path) == "hello"
+  })
+}
