@@ -42,6 +42,15 @@ fn Sitting.save(edit self) {
   file.store(@game.to_save()) catch e { @save_error = "{e}" }
 }
 
+// Runs the view once, and saves if that gained a crystal or got the mote across.
+fn Sitting.show(edit self, look: Look) {
+  (crystals, was_across) = (@game.notebook.specimens.size, @game.crossing.is_across())
+  view.show(edit @game, look, is_unsaved: @save_error is not none)
+  if @game.notebook.specimens.size > crystals or @game.crossing.is_across() and not was_across {
+    @save()
+  }
+}
+
 fn draw_seed(other_than: Int?) -> Int {
   loop {
     seed = Random.below(seed_choices)
@@ -72,9 +81,7 @@ fn run_on_screen(edit sitting: Sitting) -> ui.Ending {
     outcome = ui.run(
       edit sitting,
       ui.Options { uses_mouse: false },
-      (edit draft, edit provider) => with ui.View = edit provider {
-        view.show(edit draft.game, look)
-      },
+      (edit draft, edit provider) => with ui.View = edit provider { draft.show(look) },
     )
 
     // Signals are still caught here, so a second hangup can't cut the save short.

@@ -1,5 +1,9 @@
 import system { FakeDisk, FakeEnv }
+import tasks
+import ./app
+import ./puzzle
 import ./samples
+import ./slice_id { SliceId }
 
 with Fs, Disk, FileInfo, FileControl = FakeDisk.new()
 
@@ -61,4 +65,31 @@ test "a power cut during a save leaves the old one or the new, whole" {
   Disk.restart(each(0..6))
   loaded = file.load()
   expect loaded == after or loaded == before and not is_stored
+}
+
+// A game that has crossed a slice of this seed, and studied its one garnet.
+fn crossed(seed: Int) -> Save {
+  ground = puzzle.Puzzle.of(samples.bands([(:garnet, 0)])) else panic("a garnet can be crossed")
+  var game = app.App.with_puzzle(SliceId(seed, 1), ground)
+  for _ in 0..3 { game.dash(:right) }
+  game.to_save()
+}
+
+test "games that save at the same time lose nothing that was saved, whatever fails" {
+  games = [1, 2, 3].map(seed => crossed(seed))
+  var were_stored = List<Bool>()
+  simulate(() => {
+    were_stored = tasks.map(games, game => {
+      in_state_folder().store(game) catch _ { return false }
+      true
+    })
+  })
+
+  loaded = in_state_folder().load()
+  for at, game in games {
+    if not were_stored[at] { continue }
+    kept = loaded else panic("a save succeeded")
+    expect kept.notebook.specimens.has_all(game.notebook.specimens)
+    expect kept.bests.scores.has(game.place.slice_id)
+  }
 }

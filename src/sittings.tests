@@ -4,6 +4,7 @@ import extra/tui
 import server/scenarios { HostProcess, becomes_true, read_file_bytes, start_command, write_file }
 import ./app { App }
 import ./main
+import ./optics
 import ./samples
 import ./save { Place, Save }
 import ./search
@@ -135,11 +136,15 @@ test "each crossing is compared with the best from earlier sittings" with scenar
   })
 }
 
+fn write_save(game: Save) {
+  write_file(path, save.updated(none, game) else panic("there's no file to be damaged"))
+}
+
 // Writes a save that's across slice 1 of seed 7, with a best and a sketch, and returns it.
 fn write_crossed() -> Save {
   var game = samples.game_on([(:garnet, 0)])
   for _ in 0..3 { game.dash(:right) }
-  write_file(path, save.updated(none, game.to_save()) else panic("there's no file to be damaged"))
+  write_save(game.to_save())
   game.to_save()
 }
 
@@ -235,5 +240,79 @@ test "a file that's damaged during a game is left alone, and q says so and exits
     expect goodbye.contains("can't save the game: \"{path}\" is damaged")
       and not goodbye.contains("saved")
     expect scenarios.read_file(path) == "hello"
+  })
+}
+
+test "a sketch is saved at once, with its place, and outlasts SIGKILL" with scenarios {
+  set_time_limit(240s)
+  on_a_machine(() => {
+    game = start("--seed 6 --slice 2")
+    press(game, seven_keys, "You sketch this dark grain")
+    scenarios.wait(1s)
+    game.signal(:kill)
+    next = start("", "stage 25° · turns 5")
+    press(next, "n", "A sketch")
+    expect saved().place.pose == on_muscovite
+  })
+}
+
+test "every new crystal and every crossing is saved at once, and nothing else is" with scenarios {
+  set_time_limit(240s)
+  on_a_machine(() => {
+    // Every mineral has its name, so the screen reports none of the new crystals.
+    var earlier =
+      samples.game_on(optics.Mineral.all.flat_map(mineral => [(mineral, 0), (mineral, 0)]))
+    for _ in 0..18 { earlier.dash(:right) }
+    var model = App.new(SliceId(6, 1), earlier.notebook), expected = earlier.to_save()
+    write_save(expected)
+
+    way = search.way_across(model.crossing.ground, slice.start) else panic("there's a way")
+    game = start("--seed 6")
+    for move in way {
+      crystals = model.notebook.specimens.size
+      match move {
+        :step(direction) => model.step(direction)
+        :turn(spin) => model.turn(spin)
+      }
+
+      if model.notebook.specimens.size > crystals or model.crossing.is_across() {
+        expected = model.to_save()
+      }
+
+      game.type_text(samples.key_for(move))
+      scenarios.wait(100ms)
+      expect saved() == expected
+    }
+
+    expect saved().bests.scores.size == 1 and saved().notebook.specimens.size > 18
+  })
+}
+
+test "if saving fails, play goes on, and q says why and exits with 1" with scenarios {
+  set_time_limit(240s)
+  on_a_machine(() => {
+    scenarios.main_host().edit_disk(disk => disk.denied = ["/state/crystals"])
+    game = start("--seed 6 --slice 2")
+    expect not screen(game).contains("not saved")
+    press(game, seven_keys, "not saved")
+    expect screen(game).contains("You sketch this dark grain")
+    goodbye = quit(game, exit_code: 1)
+    expect goodbye.contains("can't save the game") and goodbye.contains("access is denied")
+    expect not goodbye.contains("saved")
+  })
+}
+
+test "not saved stays through the next slice, until a save succeeds and makes up for the rest"
+    with scenarios {
+  set_time_limit(240s)
+  on_a_machine(() => {
+    scenarios.main_host().edit_disk(disk => disk.free_bytes = 0)
+    game = start("--seed 6")
+    press(game, "{winning_keys(SliceId(6, 1))}\r", "Slice 2")
+    expect screen(game).contains("not saved")
+    scenarios.main_host().edit_disk(disk => disk.free_bytes = 1_000_000)
+    press(game, seven_keys, "stage 25°")
+    expect becomes_true(1s, () => not screen(game).contains("not saved"))
+    expect saved().bests.scores.has(SliceId(6, 1)) and quit(game).contains("is saved")
   })
 }

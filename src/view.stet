@@ -13,6 +13,9 @@ import ./slice { Direction, Pose, Spot }
 const blink = 400ms
 const spin_time = 200ms  // for each notch
 
+const warning = Style { color: :red, bold: true }
+const unsaved_text = " not saved "
+
 const walking_keys: [(Direction, Key, Char, Char); 4] = [
   (:left, :left, 'h', 'H'),
   (:down, :down, 'j', 'J'),
@@ -21,7 +24,7 @@ const walking_keys: [(Direction, Key, Char, Char); 4] = [
 ]
 
 // This runs again after every key or timer, so the state may only change inside a handler.
-pub fn show(edit game: App, look: Look) {
+pub fn show(edit game: App, look: Look, is_unsaved: Bool = false) {
   ui.with_size((columns, rows) => {
     plan = layout.for_screen(columns, rows)
     free_rows = rows - plan.text_rows()
@@ -29,7 +32,7 @@ pub fn show(edit game: App, look: Look) {
     shown_rows = max(min(height, free_rows), 0)
     margins = (max(columns - width, 0) / 2, max(free_rows - height, 0) / 2)
     ui.column(padding: margins, () => {
-      microscope(game, look, plan, shown_rows)
+      microscope(game, look, plan, shown_rows, is_unsaved)
       gauges(game, plan)
       notice_line(game, look, plan)
       advice_line(game, plan)
@@ -39,17 +42,17 @@ pub fn show(edit game: App, look: Look) {
   handle_keys(edit game)
   match game.open_page {
     none => {}
-    some(:help) => page(edit game, "When the Crystals Go Dark", '?', () => {
+    some(:help) => page(edit game, "When the Crystals Go Dark", '?', is_unsaved, () => {
       ui.scroll(pages.scroller, height: :fit, () => pages.help(look))
     })
     some(:bests) => {
       listed = game.bests.listed(game.slice_id.seed)
-      page(edit game, "Best crossings", 'b', () => pages.best_crossings(listed))
+      page(edit game, "Best crossings", 'b', is_unsaved, () => pages.best_crossings(listed))
     }
     some(:notebook) => {
       book = game.notebook
       title = "Notebook: {book.recognized_count()} of {optics.Mineral.all.size} minerals"
-      page(edit game, title, 'n', () => {
+      page(edit game, title, 'n', is_unsaved, () => {
         ui.scroll(pages.scroller, height: :fit, () => pages.notebook_entries(book))
       })
     }
@@ -57,7 +60,7 @@ pub fn show(edit game: App, look: Look) {
 }
 
 // `key` is the one that opened the page, which also closes it.
-fn page(edit game: App, title: Str, key: Char, contents: fn()) {
+fn page(edit game: App, title: Str, key: Char, is_unsaved: Bool, contents: fn()) {
   ui.dialog("page", title, width: :fixed(80), () => {
     contents()
     if ui.is_pressed(:char('j')) { ui.scroll_by(pages.scroller, 1) }
@@ -68,7 +71,11 @@ fn page(edit game: App, title: Str, key: Char, contents: fn()) {
       game.open_page = none
     }
 
-    ui.key_help()
+    // The page may cover the picture's own warning.
+    ui.row(() => {
+      ui.column(width: :fill, () => ui.key_help())
+      if is_unsaved { ui.label(unsaved_text, style: warning) }
+    })
   })
 }
 
@@ -90,7 +97,7 @@ fn handle_keys(edit game: App) {
   if ui.is_pressed(:char('q')) { ui.quit() }
 }
 
-fn microscope(game: App, look: Look, plan: Layout, rows: Size) {
+fn microscope(game: App, look: Look, plan: Layout, rows: Size, is_unsaved: Bool) {
   // The timer's only job is to make the view run again.
   _ = ui.every("animation", if game.crossing.is_across() { spin_time } else { blink })
   crossing = game.crossing
@@ -109,6 +116,12 @@ fn microscope(game: App, look: Look, plan: Layout, rows: Size) {
     frame.put(score_column, 0, score, Style {})
     if plan == :wide and 2 + title.size <= score_column {
       frame.put(2, 0, title, Style { bold: true })
+    }
+
+    // It keeps to the far end of the lower border from the mark that points at the mote.
+    if is_unsaved {
+      column = if pose.spot.x < slice.width / 2 { frame.columns - 2 - unsaved_text.size } else { 2 }
+      frame.put(column, frame.rows - 1, unsaved_text, warning)
     }
   })
 }

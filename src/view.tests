@@ -756,3 +756,29 @@ test "leaving and carrying on changes nothing, but for the trail" {
   follow_best_way(edit parted)
   expect parted.to_save() == whole.to_save() and result_lines(parted) == result_lines(whole)
 }
+
+fn unsaved_screen(size: (Int, Int), take game: App, keys: Str) -> Text {
+  var session = ui.Session.new(size)
+  session.send_keys(keys)
+  session
+    .render((edit provider) => with ui.View = edit provider {
+      show(edit game, :shaded, is_unsaved: true)
+    })
+    .text()
+}
+
+test "from 40 by 24 up, not saved can be read on the slice and on each page, and hides nothing" (
+  columns: ScreenColumns,
+  rows: ScreenRows,
+  x: slice.Column,
+) {
+  var game = game_on([(:garnet, 0)])
+  for _ in 0..x { game.step(:right) }
+  screen = unsaved_screen((columns, rows), game, "")
+  expect screen.contains(" not saved ")
+  expect screen.replace(" not saved ", "─".repeat(11)) == play_on((columns, rows), edit game, "")
+  for key in ["n", "b", "?"] {
+    keys = page_lines(unsaved_screen((columns, rows), game, key))
+    expect keys.any(line => line == "escape close not saved")
+  }
+}
