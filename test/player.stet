@@ -1,0 +1,71 @@
+// Plays the built program, PROGRAM, on a terminal of its own, for the scripts beside this file.
+import exec
+import net
+import tasks
+import extra/tui
+import /src/app { App }
+import /src/save_file { SaveFile }
+import /src/search
+import /src/slice { Move }
+import /src/slice_id { SliceId }
+
+table key(move: Move) -> Str {
+  :step(:left)             => "h"
+  :step(:down)             => "j"
+  :step(:up)               => "k"
+  :step(:right)            => "l"
+  :turn(:counterclockwise) => "z"
+  :turn(:clockwise)        => "x"
+}
+
+pub fn winning_keys(slice_id: SliceId) -> Text {
+  ground = App.new(slice_id).crossing.ground
+  way = search.way_across(ground, slice.start) else panic("there's no way across")
+  way.map(move => key(move)).join("")
+}
+
+// A script starts in an empty folder. The game saves there, and never touches its user's own file.
+pub fn saved_game() -> SaveFile { SaveFile { folder: "state/crystals" } }
+
+// `screen` is a terminal emulator.
+pub type Player { child: exec.Child, terminal: net.Conn, screen: tui.Pane }
+
+pub fn Player.start(seed: Int) -> Player {
+  program = Env.get("PROGRAM") else panic("PROGRAM isn't set")
+  options = exec.Start {
+    input: :terminal,
+    output: :terminal,
+    rows: 24,
+    columns: 80,
+    settings: [exec.EnvVar { name: "XDG_STATE_HOME", value: "state" }],
+    input_permit: exec.any_input(),
+  }
+
+  :started(child) = exec.start("{program} --seed {seed}", options) else panic("it didn't start")
+  terminal = (Exec.stream(child, :input) else panic("it has no terminal")).into_owner()
+  Player { child, terminal, screen: tui.Pane.new(80, 24, 0) }
+}
+
+pub fn Player.press(self, keys: Str) { @terminal.add(keys.bytes) }
+
+// Plays the program's output on the screen, until that shows `text`.
+pub fn Player.wait_for(edit self, text: Str) {
+  while not @screen.frame(0).text().contains(text) {
+    output = tasks.limit_waits(10s, () => @terminal.next()) catch _ { none }
+    _ = @screen.push(output else panic("it didn't show {text}, but {@screen.frame(0).text()}"))
+  }
+}
+
+pub fn Player.quit(take self) {
+  @press("q")
+
+  // Read to the end, since it can't end while the terminal's buffer is full.
+  while tasks.limit_waits(10s, () => @terminal.next()) is not none {}
+  if not exec.wait_for_end(@child) is :exited(0) { panic("it didn't end cleanly") }
+}
+
+pub fn Player.close_terminal(take self) {
+  Player { child, terminal, .. } = take self
+  _ = take terminal
+  _ = exec.wait_for_end(child)
+}
