@@ -233,11 +233,6 @@ pub fn App.step(edit self, direction: Direction) {
     return
   }
 
-  if @crossing.is_across() {
-    @earlier_best = @bests.scores.get(@slice_id)
-    @bests.record(@slice_id, @score())
-  }
-
   // The pieces of a crystal look like separate grains, so say why this one will teach nothing.
   if @crossing.underfoot() is some(grain) and @notebook.has_unnamed_sketch(@slice_id, grain) {
     if crystal_before != grain.id { @notice = :already_sketched }
@@ -246,6 +241,10 @@ pub fn App.step(edit self, direction: Direction) {
   }
 
   @notice = @study()
+  if @crossing.is_across() {
+    @earlier_best = @bests.scores.get(@slice_id)
+    @bests.record(@slice_id, @score())
+  }
 }
 
 // Walks until the mote is on another grain, or is stopped.

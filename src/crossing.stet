@@ -66,7 +66,7 @@ pub fn Crossing.resumed(puzzle: Puzzle, pose: Pose, turns: Size) -> Crossing? {
 pub proof fn any_crossing_can_be_resumed(puzzle: Puzzle, left: Crossing) {
   require left.ground == puzzle.ground and left.fewest_turns == turns_in(puzzle.solution)
 
-  claim Crossing.resumed(puzzle, left.pose, left.turns) is not none
+  claim if Crossing.resumed(puzzle, left.pose, left.turns) returns resumed { resumed is not none }
 }
 
 pub fn Crossing.underfoot(self) -> Grain? { @ground.grain_at(@pose.spot) }

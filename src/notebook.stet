@@ -45,7 +45,7 @@ pub fn Notebook.has_unnamed_sketch(self, slice_id: SliceId, grain: Grain) -> Boo
 pub fn Notebook.observe(edit self, slice_id: SliceId, grain: Grain, angle: Angle) -> Bool {
   spec seen = Specimen { slice_id, id: grain.id, mineral: grain.mineral }
   claim result == (grain.light(angle) == :dark and not (old @specimens).has(seen))
-  claim if not result { @specimens == old @specimens }
+  claim if not result { identical(self, old self) }
   claim every other: Specimen {
     @specimens.has(other) == ((old @specimens).has(other) or result and other == seen)
   }

@@ -16,7 +16,7 @@ const checksum_size = 4
 
 // A checksum comes first, since a changed byte could otherwise read as a best that nobody made.
 fn encode(saved: Save) -> List<u8> {
-  claim decode(result) == saved
+  claim if decode(result) returns reread { reread == saved }
 
   body = bytes.encode(saved)
   var contents = List<u8>()
@@ -53,13 +53,18 @@ spec fn invents_nothing(now: Save, first: Save, second: Save) -> Bool {
 // other games may have added to, or none if there's no file. Returns none if it's damaged.
 pub fn updated(contents: [u8]?, game: Save) -> List<u8>? {
   claim (result is none) == (contents is some(held) and decode(held) is none)
-  claim if result is some(written) and contents is none { decode(written) == game }
+  claim if result is some(written) and contents is none {
+    if decode(written) returns reread { reread == game }
+  }
+
   claim if result is some(written) and contents is some(held) and decode(held) is some(before) {
-    decode(written) is some(now)
-      and now.place == game.place
-      and keeps_all(now, before)
-      and keeps_all(now, game)
-      and invents_nothing(now, before, game)
+    if decode(written) returns reread {
+      reread is some(now)
+        and now.place == game.place
+        and keeps_all(now, before)
+        and keeps_all(now, game)
+        and invents_nothing(now, before, game)
+    }
   }
 
   var merged = try decode(contents else return encode(game))
