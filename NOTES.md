@@ -35,6 +35,8 @@ None.
 - After the sixth rock, the rocks come round again in new slices. Slice 4,000,000,000 is the highest, and slice 1 follows it.
 - A slice depends only on the seed and its number, and not on the terminal's size.
 - Below 80 columns, the title has a row of its own, each gauge takes two rows with one character to a notch, and the other words wrap. They get ten rows whatever they say, so the slice never jumps. Below 20 rows, they go back to four, and are cut off.
+- `--new` never draws the saved seed. A variable that's empty counts as unset.
+- "not saved" is on the picture's lower border, and on the last row of an open page.
 - `q` closes an open page, and otherwise quits at once with code 0, or 1 if the last save fails. Ctrl-C exits with 130 either way.
 - The game saves when I leave, when the notebook gains a crystal, even of a mineral that has its name, and when I get across. It doesn't save at the start, so a new game that's killed before any of those leaves my old place.
 - Carrying on has no trail, and the second gauge looks right. If I was across, it opens the next slice.
@@ -42,5 +44,6 @@ None.
 - A crossing is compared with the bests that this game began with or has made. Another game's show at the next start.
 - A result and its best that are too long for one row of 80 columns also take the row of the second gauge, which by then shows only the edge of the slide.
 - A file with any byte changed counts as damaged. If that happens during a game, its saves fail.
+- The file can't be a link that leads out of its folder, and then counts as unreadable. The folder itself can be a link.
 - If the state folder is missing, or isn't a folder, nothing is saved there yet, and the game starts.
 - A save waits up to 3 seconds for another game's, and then fails. A failed save is tried again at the next crystal or crossing, or when I leave.
