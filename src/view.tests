@@ -778,7 +778,7 @@ test "from 40 by 24 up, not saved can be read on the slice and on each page, and
   expect screen.contains(" not saved ")
   expect screen.replace(" not saved ", "─".repeat(11)) == play_on((columns, rows), edit game, "")
   for key in ["n", "b", "?"] {
-    keys = page_lines(unsaved_screen((columns, rows), game, key))
-    expect keys.any(line => line == "escape close not saved")
+    words = unsaved_screen((columns, rows), game, key).words().list().join(" ")
+    expect words.contains("│ escape close not saved │")
   }
 }
