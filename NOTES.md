@@ -17,6 +17,8 @@ None.
 11. Leaving mid-slice and carrying on changes nothing: the same keys give the same turns, notebook and result as in one sitting.
 12. Every best is a crossing that I made, on that seed and slice.
 13. A save that's interrupted leaves the old file or the new, whole. A file that's damaged or can't be read is never overwritten.
+14. `u` only ever puts me on a spot where I've stood in this try, with the stage angle and the count of turns that I had there.
+15. However I use `u`, I can still get across, and never in fewer turns than par.
 
 ## Other rules
 - The mote starts on the glass at the left, with the stage at 0°. It's across at the last column on the right, and then can't be moved.
@@ -24,14 +26,17 @@ None.
 - The picture stays put as the stage turns, so the arrow keys keep their meaning, and only the light changes.
 - A twin's stripes alternate between two dark angles, and each pair is one notch further on than the last, so you have to turn and step by turns.
 - Quartz is dim for 15° on each side of dark, muscovite and calcite for 5°, and the rest for 10°.
-- Every notch counts as a turn, on glass and garnet too. A refused one doesn't.
+- Every notch counts as a turn, on glass and garnet too. A refused one doesn't, and nor does one that I've taken back.
+- `u` takes back my last turn and the steps since, and says "You take back a turn." Each further `u` takes back the one before, as far as the first of this try. With none left, it says "There's no turn to take back.", and changes nothing else. Once I'm across, it does nothing. There's no redo.
+- `r` and the next slice each begin a new try. Leaving and carrying on doesn't, so `u` reaches back into earlier sittings.
+- `u` leaves the notebook, the count of hints and the way that the second gauge looks as they were.
 - A refused move still gets a message, and the second gauge looks the way of the last step that was tried, even a refused one.
 - With 16 colors or none, the mote and a hint's trail each take a whole character, so at the smallest size they hide the other spot in it. A hint therefore says the last step before a turn in words.
 - Starting a slice again resets its turns and hints, and keeps the notebook.
-- A hint lasts until the stage turns, and says "From here" only while the mote is at the end of its trail. Every press of `t` is counted in the result, and costs nothing else.
-- The news of a sketch or a name stays up as the mote moves on, until there's other news or a refusal.
+- A hint lasts until the stage turns or a turn is taken back, and says "From here" only while the mote is at the end of its trail. Every press of `t` is counted in the result, and costs nothing else.
+- The news of a sketch or a name stays up as the mote moves on, until there's other news, a refusal or a `u`.
 - A crystal counts as one grain in the notebook, however many of its stripes or pieces are studied, and in however many sittings. Crystals of different seeds are always different.
-- A step from glass or another crystal onto any part of one that's sketched, but has no name yet, says that it's already sketched. That lasts through turns and steps until the mote leaves the crystal or a move is refused. It doesn't come back after a refusal, and nor does the news that it replaced.
+- A step from glass or another crystal onto any part of one that's sketched, but has no name yet, says that it's already sketched. That lasts through turns and steps until the mote leaves the crystal, a move is refused or I press `u`. It doesn't come back after a refusal or a `u`, and nor does the news that it replaced.
 - After the sixth rock, the rocks come round again in new slices. Slice 4,000,000,000 is the highest, and slice 1 follows it.
 - A slice depends only on the seed and its number, and not on the terminal's size.
 - Below 80 columns, the title has a row of its own, each gauge takes two rows with one character to a notch, and the other words wrap. They get ten rows whatever they say, so the slice never jumps. Below 20 rows, they go back to four, and are cut off.
@@ -41,6 +46,7 @@ None.
 - The game saves when I leave, when the notebook gains a crystal, even of a mineral that has its name, and when I get across. It doesn't save at the start, so a new game that's killed before any of those leaves my old place.
 - Carrying on has no trail, and the second gauge looks right. If I was across, it opens the next slice.
 - A saved place that's bright, has no way across, or has so few turns that it would beat par starts its slice afresh. The notebook and the bests are kept.
+- A save from before there was a `u` doesn't say where my turns were made. It carries on with its count of turns, and only later ones can be taken back. So does a save whose moves can't have led to its place, or would beat par if they were taken back.
 - A crossing is compared with the bests that this game began with or has made. Another game's show at the next start.
 - A result and its best that are too long for one row of 80 columns also take the row of the second gauge, which by then shows only the edge of the slide.
 - A file with any byte changed counts as damaged. If that happens during a game, its saves fail.
