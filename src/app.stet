@@ -18,6 +18,8 @@ pub type Notice =
   | too_bright
   | edge_of_slide
   | turn_refused
+  | taken_back
+  | nothing_to_take_back
   | sketched
   | sketched_earlier
   | already_sketched
@@ -272,6 +274,17 @@ pub fn App.turn(edit self, spin: Spin) {
   // The trail may not be dark at the new angle.
   @hint = none
   @notice = @study()
+}
+
+pub fn App.take_back(edit self) {
+  if @crossing.is_across() { return }
+  if not @crossing.take_back() {
+    @notice = :nothing_to_take_back
+    return
+  }
+
+  @hint = none
+  @notice = :taken_back
 }
 
 pub fn App.take_hint(edit self) {

@@ -10,6 +10,9 @@ pub type Crossing {
   pub readonly pose: Pose = slice.start,
   pub readonly turns: Size = 0,
 
+  // The moves that led here, oldest first. None of them was refused or has been taken back.
+  pub readonly moves: List<Move> = [],
+
   // Take back every move so far, and then follow the puzzle's solution.
   way_on: ProofOnly<List<Move>>,
 }
@@ -113,6 +116,16 @@ pub fn Crossing.attempt(edit self, move: Move) -> Bool {
   @way_on = proof_only([slice.opposite(move)] + @way_on)
   proof slice.a_move_saves_only_its_own_turn(@ground, @pose, move, @fewest_turns - @turns)
   @pose = next
+  @moves.push(move)
   if move is :turn(_) { @turns += 1 }
+  true
+}
+
+// Takes back the last turn, and any steps since. Returns false if there's no turn to take back.
+pub fn Crossing.take_back(edit self) -> Bool {
+  last_turn = @moves.find_last_where(move => move is :turn(_)) else return false
+  undone = @moves.split_off(last_turn)
+  @pose = @ground.pose_before(@pose, undone) else panic("a move can be taken back")
+  @turns -= 1
   true
 }

@@ -149,6 +149,14 @@ pub fn Slice.spots_along(self, from: Pose, moves: [Move]) -> List<Spot> {
   spots
 }
 
+// Returns the pose from which these moves lead to `end`, or none if there's no such pose.
+pub fn Slice.pose_before(self, end: Pose, moves: [Move]) -> Pose? {
+  var pose = end
+  for move in reverse moves { pose = try @after(pose, opposite(move)) }
+
+  pose
+}
+
 pub table opposite(move: Move) -> Move {
   :step(:left)             => :step(:right)
   :step(:right)            => :step(:left)

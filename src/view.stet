@@ -88,6 +88,7 @@ fn handle_keys(edit game: App) {
   // Shift may still be held from a dash.
   if ui.is_pressed(:char('z')) or ui.is_pressed(:char('Z')) { game.turn(:counterclockwise) }
   if ui.is_pressed(:char('x')) or ui.is_pressed(:char('X')) { game.turn(:clockwise) }
+  if ui.is_pressed(:char('u')) { game.take_back() }
   if ui.is_pressed(:enter) { game.next_slice() }
   if ui.is_pressed(:char('n')) { game.open_page = :notebook }
   if ui.is_pressed(:char('b')) { game.open_page = :bests }
@@ -170,7 +171,9 @@ fn notice_line(game: App, look: Look, plan: Layout) {
 
 table notice_color(notice: Notice) -> tui.Color {
   :welcome or :welcome_back or :quiet              => :usual
+  :taken_back                                      => :usual
   :too_bright or :edge_of_slide or :turn_refused   => :yellow
+  :nothing_to_take_back                            => :yellow
   :sketched or :sketched_earlier or :recognized(_) => :cyan
   :already_sketched                                => :cyan
 }
@@ -188,6 +191,8 @@ fn notice_text(notice: Notice, look: Look) -> Text {
     :too_bright => "Too bright to stand on. Turn the stage, or find another way."
     :edge_of_slide => "That's the edge of the slide."
     :turn_refused => "The stage won't turn further: your own grain would be too bright."
+    :taken_back => "You take back a turn."
+    :nothing_to_take_back => "There's no turn to take back."
     :sketched => "You sketch this dark grain in your notebook. One more like it will name it."
     :sketched_earlier => "You've sketched a mineral. A second dark grain of it will name it."
     :already_sketched => "You've already sketched this crystal. Find another like it."

@@ -187,7 +187,7 @@ test "a hint says which way to step when the mote's character hides the end of i
 }
 
 // What a player may do next. Random steps alone would seldom reach a place to turn.
-type Whim = ask | walk_to_turn | step(Direction) | dash(Direction) | turn(slice.Spin)
+type Whim = ask | walk_to_turn | step(Direction) | dash(Direction) | turn(slice.Spin) | take_back
 
 fn best_way(game: App) -> List<slice.Move> {
   search.way_across(game.crossing.ground, game.crossing.pose) else panic("there's a way on")
@@ -199,6 +199,7 @@ fn act(edit game: App, whim: Whim) {
     :step(direction) => game.step(direction)
     :dash(direction) => game.dash(direction)
     :turn(spin) => game.turn(spin)
+    :take_back => game.take_back()
     :walk_to_turn => for move in best_way(game) {
       :step(direction) = move else return
       game.step(direction)
@@ -780,5 +781,116 @@ test "from 40 by 24 up, not saved can be read on the slice and on each page, and
   for key in ["n", "b", "?"] {
     words = unsaved_screen((columns, rows), game, key).words().list().join(" ")
     expect words.contains("│ escape close not saved │")
+  }
+}
+
+const taken_back = "You take back a turn."
+const none_left = "There's no turn to take back."
+
+fn expect_after(edit game: App, keys: Str, score: Str, words: Str) {
+  screen = play(edit game, keys)
+  expect screen.contains("stage {score} ·") and screen.contains(words)
+}
+
+test "u takes back one turn at a time, until there's none left" {
+  var game = App.new(SliceId(7, 1))
+  expect_after(edit game, "xxxu", "10° · turns 2", taken_back)
+  expect_after(edit game, "uu", "0° · turns 0", taken_back)
+  expect_after(edit game, "u", "0° · turns 0", none_left)
+  expect play(edit game, "z").contains("stage 355° · turns 1 ·")
+  expect_after(edit game, "u", "0° · turns 0", taken_back)
+}
+
+test "u takes back the steps since a turn, and with no turn leaves the steps and the trail" {
+  var game = App.new(SliceId(7, 1))
+  above_start = Spot { x: 0, y: slice.start.spot.y - 4 }
+  expect_after(edit game, "xkkkkxjju", "5° · turns 1", taken_back)
+  expect game.crossing.pose.spot == above_start
+  expect_after(edit game, "u", "0° · turns 0", taken_back)
+  expect game.crossing.pose == slice.start
+
+  hinted = play(edit game, "kkkkt")
+  screen = play(edit game, "u")
+  expect screen.contains(none_left) and screen.contains("Follow the trail")
+  expect game.crossing.pose.spot == above_start and split_screen(screen).0 == split_screen(hinted).0
+}
+
+test "u passes over a refused turn" {
+  var game = App.new(SliceId(6, 2))
+  expect_after(edit game, "xxxxllz", "20° · turns 4", "The stage won't turn further")
+  expect_after(edit game, "u", "15° · turns 3", taken_back)
+  expect game.crossing.pose.spot == slice.start.spot
+}
+
+test "a turn that's taken back isn't in the result or the best, and u stops at a crossing" {
+  set_time_limit(120s)
+  var game = App.new(SliceId(7, 1))
+  _ = play(edit game, "xzuu")
+  follow_best_way(edit game)
+  (result, before) = (play(edit game, ""), game.to_save())
+  expect result.contains("Across in 8 turns, the fewest possible!")
+  expect play(edit game, "u") == result and game.to_save() == before
+  expect play(edit game, "b").contains("par 8 · 8 turns, 0 hints")
+  expect_after(edit game, "b\ru", "0° · turns 0", none_left)
+  expect game.slice_id.number == 2
+}
+
+test "u takes away a hint, which still counts" {
+  var game = App.new(SliceId(7, 1))
+  first = play(edit game, "")
+  screen = play(edit game, "xtu")
+  expect split_screen(screen).0 == split_screen(first).0 and not screen.contains("trail")
+  follow_best_way(edit game)
+  expect play(edit game, "").contains("Across in 8 turns, the fewest possible, with 1 hint!")
+}
+
+test "u doesn't reach back past a restart" {
+  var game = App.new(SliceId(7, 1))
+  expect_after(edit game, "xxrzu", "0° · turns 0", taken_back)
+  expect_after(edit game, "u", "0° · turns 0", none_left)
+}
+
+test "u takes back any number of turns" {
+  set_time_limit(120s)
+  var game = App.new(SliceId(7, 1))
+  expect play(edit game, "x".repeat(1000)).contains("stage 320° · turns 1000 ·")
+  expect_after(edit game, "u".repeat(999), "5° · turns 1", taken_back)
+}
+
+test "u keeps the notebook, and its message lasts until the next move" {
+  var game = game_on([(:olivine, 1)])
+  expect_after(edit game, "xlu", "0° · turns 0", taken_back)
+  expect game.notebook.grains_studied(:olivine) == 1
+  expect not play(edit game, "k").contains("take back")
+  expect play(edit game, "l").contains(already)
+  screen = play(edit game, "u")
+  expect screen.contains(none_left) and not screen.contains(already)
+  expect not play(edit game, "l").contains("take back")
+}
+
+test "u does nothing while a page is open" {
+  expect screen_after("x{each("n", "b", "?")}u\x1b") == screen_after("x")
+}
+
+test "u goes back to just where each turn was made, and leaves a way that can't beat par" (
+  seed: u8,
+  whims: [Whim; 24],
+) {
+  set_time_limit(120s)
+
+  // The model notes the pose and the count of turns before each turn.
+  var game = jumbled_game(seed), noted = List<(Pose, Size)>()
+  for whim in copy whims[..] + List.filled(whims.size, Whim.take_back) {
+    before = (game.crossing.pose, game.crossing.turns)
+    was_across = game.crossing.is_across()
+    act(edit game, whim)
+    if game.crossing.turns > before.1 { noted.push(before) }
+    if whim != :take_back { continue }
+
+    expected = if was_across { before } else { noted.pop() else before }
+    expect (game.crossing.pose, game.crossing.turns) == expected
+    if expected != before {
+      expect game.crossing.turns + search.turn_count(best_way(game)) >= game.crossing.fewest_turns
+    }
   }
 }
