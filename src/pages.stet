@@ -13,9 +13,10 @@ pub const scroller = "lines"
 
 const muted = Style { dim: true }
 
-const keys: [(Str, Str); 7] = [
+const keys: [(Str, Str); 8] = [
   ("arrows, h j k l", "walk, or with Shift dash to the next grain"),
   ("z  x", "turn the stage by 5°, one way or the other"),
+  ("u", "take back your last turn, and any steps since"),
   ("n", "open the notebook"),
   ("b", "list your best crossings"),
   ("t", "show a trail for the next leg of the best way"),
@@ -34,13 +35,14 @@ const paragraphs: [Str; 2] = [
 pub fn help(look: Look) {
   ui.text(goal)
   if look == :stencil { ui.text(stencil_key) }
-  ui.label("")
 
   for paragraph in paragraphs {
-    ui.text(paragraph)
     ui.label("")
+    ui.text(paragraph)
   }
 
+  // A stencil's help is longer, and with this row it wouldn't fit 80 by 24.
+  if look != :stencil { ui.label("") }
   for (key, action) in keys {
     ui.styled_text([
       Run { text: key.pad_end(17), style: Style { bold: true } },

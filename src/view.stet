@@ -213,7 +213,7 @@ fn advice_line(game: App, plan: Layout) {
     return message(advice, Style { color: :green }, plan.advice_rows)
   }
 
-  keys = "arrows walk · z x turn · n notebook{gap}t hint · r restart · ? help · q quit"
+  keys = "arrows go · z x turn · u undo · t hint{gap}n notes · r restart · ? help · q quit"
   message(keys, Style { dim: true }, plan.advice_rows)
 }
 

@@ -894,3 +894,17 @@ test "u goes back to just where each turn was made, and leaves a way that can't 
     }
   }
 }
+
+test "the help names u, and so do the keys under the slice, with all the others" {
+  size = each((80, 24), (40, 24))
+  var game = App.new(SliceId(7, 1))
+  below = split_screen(play_on(size, edit game, "")).1
+  expect below.contains("arrows go · z x turn · u undo · t hint")
+  expect below.contains("n notes · r restart · ? help · q quit")
+  help = prose(read_page(size, game, "?").join(" "))
+  expect help.contains("u take back your last turn, and any steps since")
+}
+
+test "at 80 by 24, the help needs no scrolling, however many colors there are" {
+  expect scroll_through((80, 24), game_on([]), "?", each(Look.all)).size == 1
+}
