@@ -194,7 +194,8 @@ pub fn App.resumed(take saved: Save) -> App {
   }
 
   afresh = App { ..App.new(place.slice_id, notebook, bests), notice: :welcome_back }
-  crossing = Crossing.resumed(afresh.puzzle, place.pose, place.turns) else return afresh
+  crossing =
+    Crossing.resumed(afresh.puzzle, place.pose, place.turns, place.moves) else return afresh
   App { ..afresh, crossing, hints_taken: place.hints }
 }
 
@@ -208,6 +209,7 @@ pub fn App.to_save(self) -> Save {
     pose: @crossing.pose,
     turns: @crossing.turns,
     hints: @hints_taken,
+    moves: @crossing.moves,
   }
 
   Save { place, notebook: @notebook, bests: @bests }

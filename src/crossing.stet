@@ -39,8 +39,9 @@ pub fn Crossing.new(puzzle: Puzzle) -> Crossing {
   }
 }
 
-// Carries on from the middle of a crossing. Returns none if no player could have been there.
-pub fn Crossing.resumed(puzzle: Puzzle, pose: Pose, turns: Size) -> Crossing? {
+// Carries on from the middle of a crossing. Returns none if no player could have been there. If no
+// player could have come there by these moves, they're left out.
+pub fn Crossing.resumed(puzzle: Puzzle, pose: Pose, turns: Size, moves: [Move] = []) -> Crossing? {
   spec par = turns_in(puzzle.solution)
   claim (result is not none)
     == (puzzle.ground.can_stand(pose)
@@ -53,6 +54,15 @@ pub fn Crossing.resumed(puzzle: Puzzle, pose: Pose, turns: Size) -> Crossing? {
       and resumed.turns == turns
   }
 
+  here = try Crossing.placed(puzzle, pose, turns)
+  first = puzzle.ground.pose_before(pose, moves) else return here
+  earlier_turns = Size.of(turns - search.turn_count(moves)) else return here
+  if Crossing.placed(puzzle, first, earlier_turns) is none { return here }
+  Crossing { ..here, moves }
+}
+
+// Returns a crossing with no moves to take back, or none if no player could have been there.
+fn Crossing.placed(puzzle: Puzzle, pose: Pose, turns: Size) -> Crossing? {
   if not puzzle.ground.can_stand(pose) { return none }
   way = try search.way_across(puzzle.ground, pose)
   if turns + search.turn_count(way) < puzzle.fewest_turns() { return none }

@@ -39,3 +39,18 @@ test "a crossing isn't resumed on a dark grain that's walled in" {
   expect Crossing.resumed(walled, Pose { spot: slice.Spot { x: 5, y: 4 }, angle: 9 }, 20)?.turns
     == 20
 }
+
+test "a resumed crossing keeps its moves only if a player could have made them" {
+  (turn, step) = (Move.turn(:clockwise), Move.step(:right))
+  (x, angle, turns, moves, are_kept) = each(
+    (1, 1, 1, [turn, step][..], true),
+    (1, 1, 1, [step, turn][..], false),  // The olivine was bright before the turn.
+    (0, 1, 1, [turn, step][..], false),  // They'd begin off the slide.
+    (70, 0, 7, [turn; 8][..], false),    // They have more turns than were counted.
+    (70, 0, 7, [turn][..], false),       // Taking this back would beat par.
+    (70, 0, 8, [turn][..], true),
+  )
+  pose = Pose { spot: slice.Spot { x, y: 18 }, angle }
+  var crossing = Crossing.resumed(three_bands(), pose, turns, moves) else panic("it's a fair place")
+  expect crossing.pose == pose and crossing.turns == turns and crossing.take_back() == are_kept
+}

@@ -3,10 +3,11 @@ import bytes { Bytes }
 import crc
 import ./bests { Bests, are_no_worse }
 import ./notebook { Notebook }
-import ./slice { Pose }
+import ./slice { Move, Pose }
 import ./slice_id { SliceId }
 
-pub data Place { slice_id: SliceId, pose: Pose, turns: Size, hints: Size }
+// `moves` led to the pose, and can be taken back. A file from before there was a `u` has none.
+pub data Place { slice_id: SliceId, pose: Pose, turns: Size, hints: Size, moves: List<Move> = [] }
 
 pub data Save { place: Place, notebook: Notebook, bests: Bests }
 

@@ -1,5 +1,6 @@
 // Sittings of the real main, one after another or side by side, on a simulated machine. Each begins
 // by making a slice, which is slow, so a test reads the file where it needn't see the screen.
+import codec
 import extra/tui
 import server/scenarios { HostProcess, becomes_true, read_file_bytes, start_command, write_file }
 import ./app { App }
@@ -8,7 +9,7 @@ import ./optics
 import ./samples
 import ./save { Place, Save }
 import ./search
-import ./slice { Pose, Spot }
+import ./slice { Move, Pose, Spot }
 import ./slice_id { SliceId }
 
 const path = "/state/crystals/save"
@@ -79,6 +80,45 @@ test "with no options, the game carries on where it was left" with scenarios {
   })
 }
 
+test "u takes back the turns of an earlier sitting, but not those of an earlier try"
+    with scenarios {
+  set_time_limit(240s)
+  on_a_machine(() => {
+    first = start("--seed 6 --slice 2")
+    press(first, "zr{seven_keys}xu", "You take back a turn.")
+    _ = quit(first)
+
+    second = start("", "stage 25° · turns 5")
+    press(second, "u", "stage 20° · turns 4")
+    press(second, "uuuuu", "There's no turn to take back.")
+    _ = quit(second)
+    expect saved().place == Place { slice_id: SliceId(6, 2), pose: slice.start, turns: 0, hints: 0 }
+    expect saved().notebook.specimens.size == 1
+  })
+}
+
+// The program wrote this before it had a `u`, after the seven keys and a hint.
+const older_file = "c0ff774583cc2e1ff92afa812d486183d85d678610d71382766be9ec0206c0011c81f3dc60847067767c678663a7050182766be9ec02068278d54ce9828badf8b2021205"
+
+test "a file from before there was a u carries on, and only later turns can be taken back"
+    with scenarios {
+  set_time_limit(240s)
+  on_a_machine(() => {
+    write_file(path, codec.from_hex(older_file) else panic("it's hex"))
+    first = start("", "stage 25° · turns 5")
+    press(first, "u", "There's no turn to take back.")
+    press(first, "xh", "stage 30° · turns 6")
+    _ = quit(first)
+
+    second = start("", "stage 30° · turns 6")
+    press(second, "uu", "There's no turn to take back.")
+    _ = quit(second)
+    expect saved().notebook.specimens.size == 1
+    expect saved().place
+      == Place { slice_id: SliceId(6, 2), pose: on_muscovite, turns: 5, hints: 1 }
+  })
+}
+
 test "Ctrl-C, SIGTERM and SIGHUP save just as q does" with scenarios {
   set_time_limit(240s)
   on_a_machine(() => {
@@ -91,8 +131,9 @@ test "Ctrl-C, SIGTERM and SIGHUP save just as q does" with scenarios {
     }
 
     expect game.wait_for_exit(10s) is not none and saved().notebook.specimens.size == 1
+    moves = List.filled(5, Move.turn(:clockwise)) + List.filled(2, Move.step(:right))
     expect saved().place
-      == Place { slice_id: SliceId(6, 2), pose: on_muscovite, turns: 5, hints: 1 }
+      == Place { slice_id: SliceId(6, 2), pose: on_muscovite, turns: 5, hints: 1, moves }
   })
 }
 

@@ -753,6 +753,14 @@ test "leaving and carrying on changes nothing, but for the trail" {
     }
   }
 
+  // Either no turn is taken back, or those of every sitting and then one too many.
+  expect whole.crossing.turns > 0
+  for _ in 0..each(0, whole.crossing.turns + 1) {
+    whole.take_back()
+    parted.take_back()
+    expect parted.to_save() == whole.to_save() and parted.notice == whole.notice
+  }
+
   follow_best_way(edit whole)
   follow_best_way(edit parted)
   expect parted.to_save() == whole.to_save() and result_lines(parted) == result_lines(whole)
