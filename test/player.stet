@@ -30,7 +30,8 @@ pub fn saved_game() -> SaveFile { SaveFile { folder: "state/crystals" } }
 // `screen` is a terminal emulator.
 pub type Player { child: exec.Child, terminal: net.Conn, screen: tui.Pane }
 
-pub fn Player.start(seed: Int) -> Player {
+// With no seed, it carries on from the saved place.
+pub fn Player.start(seed: Int?) -> Player {
   program = Env.get("PROGRAM") else panic("PROGRAM isn't set")
   options = exec.Start {
     input: :terminal,
@@ -41,7 +42,13 @@ pub fn Player.start(seed: Int) -> Player {
     input_permit: exec.any_input(),
   }
 
-  :started(child) = exec.start("{program} --seed {seed}", options) else panic("it didn't start")
+  started = if seed is some(number) {
+    exec.start("{program} --seed {number}", options)
+  } else {
+    exec.start("{program}", options)
+  }
+
+  :started(child) = take started else panic("it didn't start")
   terminal = (Exec.stream(child, :input) else panic("it has no terminal")).into_owner()
   Player { child, terminal, screen: tui.Pane.new(80, 24, 0) }
 }
