@@ -1,7 +1,7 @@
 // The state of a game, and what the player can do to it. This knows nothing about the screen.
 import random
 import ./bests { Bests, Score, are_no_worse, is_as_good }
-import ./crossing { Crossing }
+import ./crossing { Crossing, can_go_back, has_taken_back, is_same_try }
 import ./hint { Hint }
 import ./notebook { Notebook, Specimen }
 import ./optics { Mineral }
@@ -126,15 +126,19 @@ spec fn has_reminded(before: App, after: App) -> Bool {
 // grain underfoot in the notebook. One that's refused, or comes after the crossing, does nothing.
 spec fn has_played(before: App, after: App, move: Move) -> Bool {
   (was, now) = (before.crossing, after.crossing)
-  if now.ground != was.ground or now.fewest_turns != was.fewest_turns { return false }
+  if not is_same_try(now, was) { return false }
   if was.pose.spot.x < slice.width - 1 and was.ground.after(was.pose, move) is some(next) {
     now.pose == next
+      and now.moves == was.moves + [move]
       and now.turns == was.turns + slice.turns_in([move])
       and every specimen: Specimen {
         if is_studying(after.slice_id, now, specimen) { after.notebook.specimens.has(specimen) }
       }
   } else {
-    now.pose == was.pose and now.turns == was.turns and after.notebook == before.notebook
+    now.pose == was.pose
+      and now.turns == was.turns
+      and now.moves == was.moves
+      and after.notebook == before.notebook
   }
 }
 
@@ -160,6 +164,7 @@ pub fn App.new(
   claim result.slice_id == slice_id
     and identical((result.notebook, result.bests), (notebook, bests))
   claim is_on_target(slice_id, result.crossing, result.puzzle)
+  claim result.crossing.moves.is_empty()
 
   App { ..App.with_puzzle(slice_id, puzzle_of(slice_id)), notebook, bests }
 }
@@ -182,9 +187,13 @@ pub fn App.resumed(take saved: Save) -> App {
     if now.ground.can_stand(place.pose)
         and not slice.is_cut_off(now.ground, place.pose)
         and slice.needs_turns(now.ground, place.pose, now.fewest_turns - place.turns) {
-      result.to_save().place == place
+      are_moves_fair = any first: slice.Pose {
+        can_go_back(now.ground, now.fewest_turns, first, place.moves, place.pose, place.turns)
+      }
+
+      result.to_save().place == if are_moves_fair { place } else { Place { ..place, moves: [] } }
     } else {
-      result.to_save().place == Place { ..place, pose: slice.start, turns: 0, hints: 0 }
+      result.to_save().place == Place { ..place, pose: slice.start, turns: 0, hints: 0, moves: [] }
     }
   }
 
@@ -203,6 +212,7 @@ pub fn App.to_save(self) -> Save {
   claim identical((result.notebook, result.bests), (@notebook, @bests))
   claim result.place.slice_id == @slice_id and result.place.pose == @crossing.pose
   claim result.place.turns == @crossing.turns and result.place.hints == @hints_taken
+  claim result.place.moves == @crossing.moves
 
   place = Place {
     slice_id: @slice_id,
@@ -279,6 +289,16 @@ pub fn App.turn(edit self, spin: Spin) {
 }
 
 pub fn App.take_back(edit self) {
+  // It never changes the notebook, the bests or the count of hints.
+  claim if old @crossing.pose.spot.x == slice.width - 1 {
+    identical(self, old self)
+  } else if slice.turns_in(old @crossing.moves) == 0 {
+    identical(self, App { ..old self, notice: :nothing_to_take_back })
+  } else {
+    has_taken_back(old @crossing, @crossing)
+      and identical(self, App { ..old self, crossing: @crossing, hint: none, notice: :taken_back })
+  }
+
   if @crossing.is_across() { return }
   if not @crossing.take_back() {
     @notice = :nothing_to_take_back
@@ -312,6 +332,8 @@ fn App.study(edit self) -> Notice {
 }
 
 pub fn App.restart(edit self) {
+  claim @crossing.moves.is_empty()
+
   @crossing = Crossing.new(@puzzle)
   @facing = :right
   @earlier_best = none

@@ -2,7 +2,7 @@
 import ./optics { Grain }
 import ./puzzle { Puzzle }
 import ./search
-import ./slice { Move, Pose, Slice, is_cut_off, leads_across, needs_turns, turns_in }
+import ./slice { Move, Pose, Slice, is_cut_off, leads_across, needs_turns, pose_after, turns_in }
 
 pub type Crossing {
   pub readonly ground: Slice,
@@ -12,6 +12,9 @@ pub type Crossing {
 
   // The moves that led here, oldest first. None of them was refused or has been taken back.
   pub readonly moves: List<Move> = [],
+
+  // Where the first of them was made.
+  pub readonly first_pose: ProofOnly<Pose> = proof_only(slice.start),
 
   // Take back every move so far, and then follow the puzzle's solution.
   way_on: ProofOnly<List<Move>>,
@@ -25,8 +28,47 @@ pub type Crossing {
   // Nobody can beat par: the turns so far and those still needed come to at least that.
   claim needs_turns(@ground, @pose, @fewest_turns - @turns)
 
+  // Nor can they by taking moves back.
+  claim can_go_back(@ground, @fewest_turns, @first_pose, @moves, @pose, @turns)
+
+  claim every method { is_same_try(self, old self) }
+
+// Whether these moves lead from `first` to `pose`, and a player could have been there before them.
+pub spec fn can_go_back(
+  ground: Slice,
+  par: Int,
+  first: Pose,
+  moves: [Move],
+  pose: Pose,
+  turns: Int,
+) -> Bool {
+  ground.can_stand(first)
+    and pose_after(ground, first, moves) == pose
+    and turns_in(moves) <= turns
+    and needs_turns(ground, first, par - (turns - turns_in(moves)))
+}
+
+// Whether both would be just alike with all of their moves taken back.
+pub spec fn is_same_try(one: Crossing, other: Crossing) -> Bool {
+  one.ground == other.ground
+    and one.fewest_turns == other.fewest_turns
+    and one.first_pose == other.first_pose
+    and one.turns - turns_in(one.moves) == other.turns - turns_in(other.moves)
+}
+
+// Whether just the last turn and the steps since have been taken back.
+pub spec fn has_taken_back(was: Crossing, now: Crossing) -> Bool {
+  kept = now.moves.size
+  is_same_try(was, now)
+    and kept < was.moves.size
+    and now.moves == was.moves[..kept]
+    and was.moves[kept] is :turn(_)
+    and now.turns == was.turns - 1
+}
+
 pub fn Crossing.new(puzzle: Puzzle) -> Crossing {
   claim result.ground == puzzle.ground and result.pose == slice.start and result.turns == 0
+  claim result.moves.is_empty()
 
   // Par can be met.
   claim leads_across(result.ground, result.pose, puzzle.solution)
@@ -54,11 +96,21 @@ pub fn Crossing.resumed(puzzle: Puzzle, pose: Pose, turns: Size, moves: [Move] =
       and resumed.turns == turns
   }
 
+  claim if result is some(resumed) {
+    are_fair = any first: Pose { can_go_back(puzzle.ground, par, first, moves, pose, turns) }
+    if are_fair { resumed.moves == moves } else { resumed.moves.is_empty() }
+  }
+
   here = try Crossing.placed(puzzle, pose, turns)
   first = puzzle.ground.pose_before(pose, moves) else return here
   earlier_turns = Size.of(turns - search.turn_count(moves)) else return here
+  proof slice.a_way_can_be_longer(puzzle.ground, first, moves, here.way_on)
+  prove not is_cut_off(puzzle.ground, first) by {
+    prove leads_across(puzzle.ground, first, slice.Way { moves: moves + here.way_on }.moves)
+  }
+
   if Crossing.placed(puzzle, first, earlier_turns) is none { return here }
-  Crossing { ..here, moves }
+  Crossing { ..here, moves, first_pose: proof_only(first) }
 }
 
 // Returns a crossing with no moves to take back, or none if no player could have been there.
@@ -71,6 +123,7 @@ fn Crossing.placed(puzzle: Puzzle, pose: Pose, turns: Size) -> Crossing? {
     fewest_turns: puzzle.fewest_turns(),
     pose,
     turns,
+    first_pose: proof_only(pose),
     way_on: proof_only(way),
   }
 }
@@ -79,7 +132,9 @@ fn Crossing.placed(puzzle: Puzzle, pose: Pose, turns: Size) -> Crossing? {
 pub proof fn any_crossing_can_be_resumed(puzzle: Puzzle, left: Crossing) {
   require left.ground == puzzle.ground and left.fewest_turns == turns_in(puzzle.solution)
 
-  claim if Crossing.resumed(puzzle, left.pose, left.turns) returns resumed { resumed is not none }
+  claim if Crossing.resumed(puzzle, left.pose, left.turns, left.moves) returns resumed {
+    resumed is some(now) and now.moves == left.moves and is_same_try(now, left)
+  }
 }
 
 pub fn Crossing.underfoot(self) -> Grain? { @ground.grain_at(@pose.spot) }
@@ -95,6 +150,7 @@ pub fn Crossing.is_across(self) -> Bool {
 pub fn Crossing.attempt(edit self, move: Move) -> Bool {
   claim @ground == old @ground
   claim if not result { @pose == old @pose and @turns == old @turns }
+  claim @moves == if result { old @moves + [move] } else { old @moves }
 
   // A turn is refused just when it would make the grain underfoot bright.
   claim if move is :turn(spin) {
@@ -125,6 +181,7 @@ pub fn Crossing.attempt(edit self, move: Move) -> Bool {
   proof slice.a_move_can_be_taken_back(@ground, @pose, move)
   @way_on = proof_only([slice.opposite(move)] + @way_on)
   proof slice.a_move_saves_only_its_own_turn(@ground, @pose, move, @fewest_turns - @turns)
+  proof slice.moves_join(@ground, @first_pose, @moves, [move])
   @pose = next
   @moves.push(move)
   if move is :turn(_) { @turns += 1 }
@@ -133,9 +190,30 @@ pub fn Crossing.attempt(edit self, move: Move) -> Bool {
 
 // Takes back the last turn, and any steps since. Returns false if there's no turn to take back.
 pub fn Crossing.take_back(edit self) -> Bool {
+  claim never panics
+  claim result == (turns_in(old @moves) > 0)
+  claim if result { has_taken_back(old self, self) } else { identical(self, old self) }
+
+  // The mote, the stage and the count are just as they were when only these moves had been made.
+  claim every earlier: Crossing {
+    if is_same_try(earlier, old self) and earlier.moves == @moves {
+      @pose == earlier.pose and @turns == earlier.turns
+    }
+  }
+
   last_turn = @moves.find_last_where(move => move is :turn(_)) else return false
+  spec par_at_first = @fewest_turns - (@turns - turns_in(@moves))
   undone = @moves.split_off(last_turn)
+  prove old @moves == @moves + undone
+  prove turns_in(undone[1..]) == 0
+  prove turns_in(undone) == 1
+  proof slice.moves_join(@ground, @first_pose, @moves, undone)
+  proof slice.moves_save_only_their_own_turns(@ground, @first_pose, @moves, par_at_first)
   @pose = @ground.pose_before(@pose, undone) else panic("a move can be taken back")
+
+  // The way on now begins by making these moves again.
+  proof slice.a_way_can_be_longer(@ground, @pose, undone, @way_on)
+  @way_on = proof_only(undone + @way_on)
   @turns -= 1
   true
 }

@@ -104,6 +104,12 @@ pub spec fn leads_across(slice: Slice, pose: Pose, moves: [Move]) -> Bool {
   slice.after(pose, moves[0]) is some(next) and leads_across(slice, next, moves[1..])
 }
 
+// Where these moves lead, or none if one of them is refused.
+pub spec fn pose_after(slice: Slice, pose: Pose, moves: [Move]) -> Pose? {
+  if moves.size == 0 { return pose }
+  pose_after(slice, try slice.after(pose, moves[0]), moves[1..])
+}
+
 // A list of moves of any length, for claims about every way that a player could try.
 pub spec data Way { moves: List<Move> }
 
@@ -151,8 +157,38 @@ pub fn Slice.spots_along(self, from: Pose, moves: [Move]) -> List<Spot> {
 
 // Returns the pose from which these moves lead to `end`, or none if there's no such pose.
 pub fn Slice.pose_before(self, end: Pose, moves: [Move]) -> Pose? {
+  require @can_stand(end)
+
+  claim if result is some(first) { @can_stand(first) and pose_after(self, first, moves) == end }
+  claim every first: Pose {
+    if @can_stand(first) and pose_after(self, first, moves) == end { result == first }
+  }
+
   var pose = end
-  for move in reverse moves { pose = try @after(pose, opposite(move)) }
+  for at, move in reverse moves {
+    invariant @can_stand(pose) and pose_after(self, pose, moves[at..]) == end
+    invariant every first: Pose {
+      if @can_stand(first) and pose_after(self, first, moves) == end {
+        pose_after(self, first, moves[..at]) == pose
+      }
+    }
+
+    prove every first: Pose {
+      if @can_stand(first) and pose_after(self, first, moves[..at + 1]) == pose {
+        @after(pose, opposite(move)) is some(earlier)
+          and pose_after(self, first, moves[..at]) == earlier
+      }
+    } by {
+      moves_join(self, first, moves[..at], [move])
+      prove moves[..at] + [move] == moves[..at + 1]
+      if pose_after(self, first, moves[..at]) is some(earlier) {
+        a_move_can_be_taken_back(self, earlier, move)
+      }
+    }
+
+    proof a_move_can_be_taken_back(self, pose, opposite(move))
+    pose = try @after(pose, opposite(move))
+  }
 
   pose
 }
@@ -186,5 +222,43 @@ pub proof fn a_move_saves_only_its_own_turn(slice: Slice, pose: Pose, move: Move
     longer = Way { moves: [move] + way.moves }
     prove leads_across(slice, pose, longer.moves)
     prove turns_in(longer.moves) >= turns
+  }
+}
+
+pub proof fn moves_join(slice: Slice, pose: Pose, first: [Move], second: [Move]) {
+  require slice.can_stand(pose)
+
+  claim if pose_after(slice, pose, first) is some(middle) {
+    slice.can_stand(middle)
+      and pose_after(slice, pose, first + second) == pose_after(slice, middle, second)
+  } else {
+    pose_after(slice, pose, first + second) is none
+  }
+
+  if first.size > 0 and slice.after(pose, first[0]) is some(next) {
+    moves_join(slice, next, first[1..], second)
+  }
+}
+
+pub proof fn moves_save_only_their_own_turns(slice: Slice, pose: Pose, moves: [Move], turns: Int) {
+  require needs_turns(slice, pose, turns)
+
+  claim if pose_after(slice, pose, moves) is some(end) {
+    needs_turns(slice, end, turns - turns_in(moves))
+  }
+
+  if moves.size > 0 and slice.after(pose, moves[0]) is some(next) {
+    a_move_saves_only_its_own_turn(slice, pose, moves[0], turns)
+    moves_save_only_their_own_turns(slice, next, moves[1..], turns - turns_in([moves[0]]))
+  }
+}
+
+pub proof fn a_way_can_be_longer(slice: Slice, pose: Pose, moves: [Move], way: [Move]) {
+  claim if pose_after(slice, pose, moves) is some(end) and leads_across(slice, end, way) {
+    leads_across(slice, pose, moves + way)
+  }
+
+  if moves.size > 0 and slice.after(pose, moves[0]) is some(next) {
+    a_way_can_be_longer(slice, next, moves[1..], way)
   }
 }
