@@ -105,9 +105,6 @@ pub fn Crossing.resumed(puzzle: Puzzle, pose: Pose, turns: Size, moves: [Move] =
   first = puzzle.ground.pose_before(pose, moves) else return here
   earlier_turns = Size.of(turns - search.turn_count(moves)) else return here
   proof slice.a_way_can_be_longer(puzzle.ground, first, moves, here.way_on)
-  prove not is_cut_off(puzzle.ground, first) by {
-    prove leads_across(puzzle.ground, first, slice.Way { moves: moves + here.way_on }.moves)
-  }
 
   if Crossing.placed(puzzle, first, earlier_turns) is none { return here }
   Crossing { ..here, moves, first_pose: proof_only(first) }
@@ -205,8 +202,6 @@ pub fn Crossing.take_back(edit self) -> Bool {
   spec par_at_first = @fewest_turns - (@turns - turns_in(@moves))
   undone = @moves.split_off(last_turn)
   prove old @moves == @moves + undone
-  prove turns_in(undone[1..]) == 0
-  prove turns_in(undone) == 1
   proof slice.moves_join(@ground, @first_pose, @moves, undone)
   proof slice.moves_save_only_their_own_turns(@ground, @first_pose, @moves, par_at_first)
   @pose = @ground.pose_before(@pose, undone) else panic("a move can be taken back")

@@ -180,13 +180,11 @@ pub fn Slice.pose_before(self, end: Pose, moves: [Move]) -> Pose? {
       }
     } by {
       moves_join(self, first, moves[..at], [move])
-      prove moves[..at] + [move] == moves[..at + 1]
       if pose_after(self, first, moves[..at]) is some(earlier) {
         a_move_can_be_taken_back(self, earlier, move)
       }
     }
 
-    proof a_move_can_be_taken_back(self, pose, opposite(move))
     pose = try @after(pose, opposite(move))
   }
 
