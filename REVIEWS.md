@@ -25,3 +25,27 @@ All of this ran the built program on a pseudo-terminal.
 - State folders that are missing, linked or oddly named, and saves that are empty, zeros, a folder or a link. A named pipe in the save's place makes the game wait at the start, which I don't count as a bug.
 - The lowest and highest seeds, going round from the highest slice, and making 1,200 slices, of which the slowest took under a second.
 - Long results, the bests, the help and the notebook at 40×24, resizing from 0×0 to 400×120, and the picture with 256 colors, 16 and none.
+
+## 2027-01-09, a second review, of bdb4c19
+
+### Bugs
+I found no new bug. The code hasn't changed since the review above, so its bug and its four questions are still open.
+
+### For the owner to decide
+These follow the rules as they're written, but could hurt or mislead a player. I saw each of them.
+1. **A save on a drive that's away looks like a first game.** Cross slice 1 of `--seed 7`, make three turns on slice 2, and quit. Move the folder `crystals` elsewhere, and leave a link in its place whose target is missing, as with a drive that isn't mounted. With no options, the game opens a new seed with no bests, and no warning. Put the folder at the link's target, and press `q`: the new seed replaces the saved place. The bests are kept. Should a link that leads nowhere count as unreadable?
+2. **With neither HOME nor XDG_STATE_HOME set, the game never says that it isn't saving.** A crossing shows no "not saved", and `q` exits with 0. The only sign is that the line "Your game is saved" is left out.
+3. **"A new best!" can be untrue with two windows.** With a best of 12 turns on `--seed 7`, open that slice twice. Cross in 8 turns in one, and then in 10 in the other: both say "A new best!" The file rightly keeps 8.
+4. **A failure that has been put right is still printed.** Play case 8 of the ticket on saving, with a state folder that can't be written, but make it writable before `q`. The game saves and exits with 0, but after "Your game is saved" comes "Fs.mkdir failed: denied (said once an hour)". If `crystals` was there already, "A save was denied…" comes first instead.
+5. **Shift or Caps Lock turns off `u`.** `Z` and `X` turn the stage, since Shift may still be held from a dash. But `x` and then `U` leaves turns at 1, with no message. `T`, `N` and `Q` do nothing either.
+
+### What I tried
+I kept to what the review above doesn't list. The game ran on a pseudo-terminal, and once in a tmux window that was split during play.
+- Gauges, dashes and hints against a separate model with its own search, at seven sizes from 40×24 to 159×43: about 250 crossings, 7,700 readings of both gauges and 2,200 dashes. About 1,070 trails were read off the screen and followed, and none wasted a turn. A quarter of this was on the build from `stet release`, which made the same slices and carried on from the other build's save.
+- Folders and saves that can't be written or read, some of them put right during the game, and a save that's a link within its folder.
+- A crossing made while the file was locked, followed by `q`, Ctrl-C, SIGTERM, SIGHUP or closing the terminal. The best was kept whenever the lock came free in time, and otherwise the old file was left whole.
+- Saves with 1,000 and 10,000 slices crossed. Even with the larger, of 17 MB, starting, saving and opening a page each took under half a second.
+- Scrolling the bests by every key that README.md names, and paging through 60 of them at each height from 24 to 51. Keys pressed while a page is open, typed before the first frame, or sent straight after `q`. Pastes, function keys, Alt, other terminals' arrows and bytes that aren't UTF-8.
+- Misspelled and odd options, odd values of TERM and LANG, no terminal, `nohup`, and a link as slow as 20 KB a second while the stage spins.
+- Every mineral through a quarter turn with 256 colors, by xterm's palette: the lightest footing had a luma of 48, and the darkest bright spot 66. With 16 colors, no bright grain was black.
+- README.md's table of pars, which seeds 0 to 999 still give exactly. In 1,200 slices, every twin had all eight stripes, in order, and no two slices were alike.
