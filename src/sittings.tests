@@ -357,3 +357,53 @@ test "not saved stays through the next slice, until a save succeeds and makes up
     expect saved().bests.scores.has(SliceId(6, 1)) and quit(game).contains("is saved")
   })
 }
+
+const is_saved = "Your game is saved. To carry on, run crystals with no options."
+
+const is_as_it_was =
+  "You didn't play, so your saved game is as it was. To carry on, run crystals with no options."
+
+test "the options that the game printed don't replace the place, until there's play"
+    with scenarios {
+  set_time_limit(240s)
+  on_a_machine(() => {
+    first = start("--seed 7 --slice 6")
+    press(first, "x".repeat(41), "turns 41")
+    _ = quit(first)
+    before = read_file_bytes(path)
+
+    idle = start("--seed 7 --slice 6")
+    press(idle, "hunn", "There's no turn to take back.")
+    expect quit(idle).ends_with("\n{is_as_it_was}\r\n") and read_file_bytes(path) == before
+    _ = quit(start("", "stage 205° · turns 41"))
+
+    played = start("--seed 7 --slice 6")
+    press(played, "xu", "You take back a turn.")
+    expect quit(played).contains(is_saved)
+    expect screen(start("", "Slice 6")).contains("stage 0° · turns 0")
+  })
+}
+
+test "closing a forgotten window doesn't put the place back" with scenarios {
+  set_time_limit(240s)
+  on_a_machine(() => {
+    first = start("--seed 7")
+    press(first, "x", "turns 1")
+    _ = quit(first)
+
+    (forgotten, played) = (start(""), start(""))
+    press(played, "u{winning_keys(SliceId(7, 1))}\rxxx", "stage 15° · turns 3")
+    _ = quit(played)
+    forgotten.signal(:hup)
+    expect forgotten.wait_for_exit(10s) is not none
+    expect screen(start("", "Slice 2")).contains("stage 15° · turns 3")
+  })
+}
+
+test "with nothing saved, a game saves its place even without play" with scenarios {
+  set_time_limit(240s)
+  on_a_machine(() => {
+    expect quit(start("--seed 7 --slice 3")).contains(is_saved)
+    expect screen(start("", "Slice 3: Gabbro")).contains("turns 0 · par 20")
+  })
+}
