@@ -49,6 +49,19 @@ fn quit(game: HostProcess, exit_code: Int = 0) -> Text {
   game.terminal_output().cut_text("\x1b[?1049l").1 else panic("it didn't leave the screen")
 }
 
+type Exit = q | ctrl_c | sigterm | sighup
+
+fn leave(game: HostProcess, way: Exit) {
+  match way {
+    :q => game.type_text("q")
+    :ctrl_c => game.type_text("\x03")
+    :sigterm => game.signal(:term)
+    :sighup => game.signal(:hup)
+  }
+
+  expect game.wait_for_exit(10s) is not none
+}
+
 fn saved() -> Save {
   save.decode(read_file_bytes(path) else panic("there's no file")) else panic("it's damaged")
 }
@@ -124,13 +137,8 @@ test "Ctrl-C, SIGTERM and SIGHUP save just as q does" with scenarios {
   on_a_machine(() => {
     game = start("--seed 6 --slice 2")
     press(game, "{seven_keys}t", "the trail")
-    match each("q", "\x03", "term", "hup") {
-      "term" => game.signal(:term)
-      "hup" => game.signal(:hup)
-      key => game.type_text(key)
-    }
-
-    expect game.wait_for_exit(10s) is not none and saved().notebook.specimens.size == 1
+    leave(game, each(Exit.all))
+    expect saved().notebook.specimens.size == 1
     moves = List.filled(5, Move.turn(:clockwise)) + List.filled(2, Move.step(:right))
     expect saved().place
       == Place { slice_id: SliceId(6, 2), pose: on_muscovite, turns: 5, hints: 1, moves }
@@ -405,5 +413,77 @@ test "with nothing saved, a game saves its place even without play" with scenari
   on_a_machine(() => {
     expect quit(start("--seed 7 --slice 3")).contains(is_saved)
     expect screen(start("", "Slice 3: Gabbro")).contains("turns 0 · par 20")
+  })
+}
+
+test "without play, no options and no way of leaving change the file" with scenarios {
+  set_time_limit(240s)
+  on_a_machine(() => {
+    _ = write_crossed()
+    before = read_file_bytes(path)
+    game = start(each("", "--seed 7", "--slice 1", "--new"))
+    press(game, "hunn", "There's no turn to take back.")
+    leave(game, each(Exit.all))
+    expect read_file_bytes(path) == before
+      and game.terminal_output().ends_with("\n{is_as_it_was}\r\n")
+  })
+}
+
+test "each kind of play is enough to replace another game's place, and no other key is"
+    with scenarios {
+  set_time_limit(240s)
+  on_a_machine(() => {
+    // On the muscovite at 30°, a further turn is refused, and so is a step to the right.
+    var left = App.new(SliceId(6, 2))
+    for _ in 0..5 { left.turn(:clockwise) }
+    for _ in 0..2 { left.step(:right) }
+    left.turn(:clockwise)
+    while left.notice != :too_bright { left.step(:right) }
+    write_save(left.to_save())
+
+    game = start("", "stage 30°")
+    _ = write_crossed()
+    before = read_file_bytes(path)
+    every_play = "hHzutr\r"
+    (keys, is_play) = each(
+      ("h", true),
+      ("H", true),
+      ("z", true),
+      ("u", true),
+      ("t", true),
+      ("r", true),
+      ("hl", true),
+      ("xlL\r 0a\t", false),
+      ("n{every_play}nb{every_play}b?{every_play}?", false),
+    )
+    game.type_text(keys)
+    expect quit(game).contains(if is_play { is_saved } else { is_as_it_was })
+    expect if is_play {
+      saved().place.slice_id == SliceId(6, 2)
+    } else {
+      read_file_bytes(path) == before
+    }
+  })
+}
+
+test "play still counts on the next slice" with scenarios {
+  set_time_limit(240s)
+  on_a_machine(() => {
+    game = start("--seed 7")
+    press(game, "{winning_keys(SliceId(7, 1))}\r", "Slice 2")
+    expect quit(game).contains(is_saved) and saved().place.slice_id == SliceId(7, 2)
+  })
+}
+
+test "a game with no play leaves a save that was made after it began" with scenarios {
+  set_time_limit(240s)
+  on_a_machine(() => {
+    game = start("--seed 6")
+    _ = write_crossed()
+    before = read_file_bytes(path)
+
+    // It has nothing to write, so a full disk is no failure.
+    if each(false, true) { scenarios.main_host().edit_disk(disk => disk.free_bytes = 0) }
+    expect quit(game).contains(is_as_it_was) and read_file_bytes(path) == before
   })
 }
