@@ -19,6 +19,7 @@ None.
 13. A save that's interrupted leaves the old file or the new, whole. A file that's damaged or can't be read is never overwritten.
 14. `u` only ever puts me on a spot where I've stood in this try, with the stage angle and the count of turns that I had there.
 15. However I use `u`, I can still get across, and never in fewer turns than par.
+16. A game in which I haven't played never changes an existing save.
 
 ## Other rules
 - The mote starts on the glass at the left, with the stage at 0°. It's across at the last column on the right, and then can't be moved.
@@ -44,6 +45,7 @@ None.
 - "not saved" is on the picture's lower border, and on the last row of an open page.
 - `q` closes an open page, and otherwise quits at once with code 0, or 1 if the last save fails. Ctrl-C exits with 130 either way.
 - The game saves when I leave, when the notebook gains a crystal, even of a mineral that has its name, and when I get across. It doesn't save at the start, so a new game that's killed before any of those leaves my old place.
+- A game in which I haven't played still reads the file when I leave. If that has become damaged or unreadable, it counts as a failed save.
 - Carrying on has no trail, and the second gauge looks right. If I was across, it opens the next slice.
 - A saved place that's bright, has no way across, or has so few turns that it would beat par starts its slice afresh. The notebook and the bests are kept.
 - A save from before there was a `u` doesn't say where my turns were made. It carries on with its count of turns, and only later ones can be taken back. So does a save whose moves can't have led to its place, or would beat par if they were taken back.

@@ -39,6 +39,10 @@ pub type App {
   pub readonly facing: Direction = :right,
   pub readonly hint: Hint? = none,
   pub readonly hints_taken: Size = 0,
+
+  // How many times the player has played in this sitting: by a step or a turn that wasn't refused,
+  // a turn taken back, a hint, a restart or the next slice.
+  pub readonly plays: Size = 0,
   pub open_page: Page? = none,
   puzzle: Puzzle,
 }
@@ -81,6 +85,15 @@ pub type App {
 
   // It says that a crystal is already sketched only while the mote stands on one that is.
   claim if @notice == :already_sketched { is_on_unnamed_sketch(@slice_id, @crossing, @notebook) }
+
+  // The place never changes without that counting as play.
+  claim every method {
+    @plays > old @plays
+      or @plays == old @plays
+        and (@slice_id, @hints_taken) == (old @slice_id, old @hints_taken)
+        and (@crossing.pose, @crossing.turns) == (old @crossing.pose, old @crossing.turns)
+        and @crossing.moves == old @crossing.moves
+  }
 
   // Every slice is as hard as it should be. `App.new` claims that of the first.
   claim every method {
@@ -139,6 +152,7 @@ spec fn has_played(before: App, after: App, move: Move) -> Bool {
       and now.turns == was.turns
       and now.moves == was.moves
       and after.notebook == before.notebook
+      and after.plays == before.plays
   }
 }
 
@@ -164,7 +178,7 @@ pub fn App.new(
   claim result.slice_id == slice_id
     and identical((result.notebook, result.bests), (notebook, bests))
   claim is_on_target(slice_id, result.crossing, result.puzzle)
-  claim result.crossing.moves.is_empty()
+  claim result.crossing.moves.is_empty() and result.plays == 0
 
   App { ..App.with_puzzle(slice_id, puzzle_of(slice_id)), notebook, bests }
 }
@@ -179,7 +193,7 @@ pub fn App.with_puzzle(slice_id: SliceId, take first: Puzzle) -> App {
 pub fn App.resumed(take saved: Save) -> App {
   claim is_on_target(result.slice_id, result.crossing, result.puzzle)
   claim identical((result.notebook, result.bests), (saved.notebook, saved.bests))
-  claim result.hint is none
+  claim result.hint is none and result.plays == 0
 
   // It's just where the player left off, unless no player could have been there.
   claim if saved.place.pose.spot.x < slice.width - 1 {
@@ -247,6 +261,8 @@ pub fn App.step(edit self, direction: Direction) {
     return
   }
 
+  @plays += 1
+
   // The pieces of a crystal look like separate grains, so say why this one will teach nothing.
   if @crossing.underfoot() is some(grain) and @notebook.has_unnamed_sketch(@slice_id, grain) {
     if crystal_before != grain.id { @notice = :already_sketched }
@@ -283,6 +299,8 @@ pub fn App.turn(edit self, spin: Spin) {
     return
   }
 
+  @plays += 1
+
   // The trail may not be dark at the new angle.
   @hint = none
   @notice = @study()
@@ -295,8 +313,13 @@ pub fn App.take_back(edit self) {
   } else if slice.turns_in(old @crossing.moves) == 0 {
     identical(self, App { ..old self, notice: :nothing_to_take_back })
   } else {
-    has_taken_back(old @crossing, @crossing)
-      and identical(self, App { ..old self, crossing: @crossing, hint: none, notice: :taken_back })
+    has_taken_back(old @crossing, @crossing) and identical(self, App {
+      ..old self,
+      crossing: @crossing,
+      hint: none,
+      notice: :taken_back,
+      plays: old @plays + 1,
+    })
   }
 
   if @crossing.is_across() { return }
@@ -305,12 +328,14 @@ pub fn App.take_back(edit self) {
     return
   }
 
+  @plays += 1
   @hint = none
   @notice = :taken_back
 }
 
 pub fn App.take_hint(edit self) {
   if @crossing.is_across() { return }
+  @plays += 1
   @hint = hint.next_leg(@crossing)
   @hints_taken += 1
 }
@@ -334,6 +359,7 @@ fn App.study(edit self) -> Notice {
 pub fn App.restart(edit self) {
   claim @crossing.moves.is_empty()
 
+  @plays += 1
   @crossing = Crossing.new(@puzzle)
   @facing = :right
   @earlier_best = none
@@ -344,5 +370,5 @@ pub fn App.restart(edit self) {
 // Does nothing until this slice has been crossed.
 pub fn App.next_slice(edit self) {
   if not @crossing.is_across() { return }
-  self = App.new(@slice_id.next(), @notebook, @bests)
+  self = App { ..App.new(@slice_id.next(), @notebook, @bests), plays: @plays + 1 }
 }

@@ -25,7 +25,7 @@ data Options {
 Options is cli.Cli { seed as "--seed N", slice as "--slice N" }
 
 // Nothing writes to the file without merging.
-claim never uses files except [SaveFile.load, SaveFile.store]
+claim never uses files except [SaveFile.load, SaveFile.store, SaveFile.store_if_first]
 
 // A seed that the program picks is short, so that it's easy to pass on.
 const seed_choices = 1_000_000
@@ -33,19 +33,34 @@ const seed_choices = 1_000_000
 // How long the program has to finish after a signal such as SIGTERM.
 const time_to_stop = 5s
 
-// `file` is none if the game isn't to be saved. `save_error` says why the latest save failed.
-type Sitting { game: App, file: SaveFile?, save_error: Text? = none }
+type SaveOutcome = not_tried | stored | left_as_it_was | failed(reason: Text)
+
+// `file` is none if the game isn't to be saved.
+type Sitting { game: App, file: SaveFile?, last_save: SaveOutcome = :not_tried }
 
 fn Sitting.save(edit self) {
+  // Only play can replace a saved place.
+  claim if old @game.plays == 0 { SaveFile.store never called }
+
   file = @file else return
-  @save_error = none
-  file.store(@game.to_save()) catch e { @save_error = "{e}" }
+  @last_save = {
+    if @game.plays > 0 {
+      file.store(@game.to_save())
+      :stored
+    } else if file.store_if_first(@game.to_save()) {
+      :stored
+    } else {
+      :left_as_it_was
+    }
+  } catch e {
+    :failed("{e}")
+  }
 }
 
 // Runs the view once, and saves if that gained a crystal or got the mote across.
 fn Sitting.show(edit self, look: Look) {
   (crystals, was_across) = (@game.notebook.specimens.size, @game.crossing.is_across())
-  view.show(edit @game, look, is_unsaved: @save_error is not none)
+  view.show(edit @game, look, is_unsaved: @last_save is :failed(_))
   if @game.notebook.specimens.size > crystals or @game.crossing.is_across() and not was_across {
     @save()
   }
@@ -59,6 +74,7 @@ fn draw_seed(other_than: Int?) -> Int {
 }
 
 fn first_game(options: Options, take saved: Save?) -> App {
+  claim result.plays == 0
   claim if saved is some(kept) {
     identical((result.notebook, result.bests), (kept.notebook, kept.bests))
   }
@@ -97,10 +113,12 @@ fn run_on_screen(edit sitting: Sitting) -> ui.Ending {
 fn say_goodbye(sitting: Sitting) {
   last = sitting.game.slice_id
   Console.print("To play this slice again: crystals --seed {last.seed} --slice {last.number}")
-  if sitting.save_error is some(reason) {
-    io.print_error("crystals: can't save the game: {reason}")
-  } else if sitting.file is not none {
-    Console.print("Your game is saved. To carry on, run crystals with no options.")
+  advice = "To carry on, run crystals with no options."
+  match sitting.last_save {
+    :not_tried => {}
+    :stored => Console.print("Your game is saved. {advice}")
+    :left_as_it_was => Console.print("You didn't play, so your saved game is as it was. {advice}")
+    :failed(reason) => io.print_error("crystals: can't save the game: {reason}")
   }
 }
 
@@ -126,7 +144,7 @@ pub fn main() -> u8 {
 
   say_goodbye(sitting)
   match ending {
-    :quit => if sitting.save_error is none { 0 } else { 1 }
+    :quit => if sitting.last_save is :failed(_) { 1 } else { 0 }
     :interrupted => 130  // as a shell reports Ctrl-C
   }
 }

@@ -16,7 +16,7 @@ pub Save is Bytes { is_saved = true }
 const checksum_size = 4
 
 // A checksum comes first, since a changed byte could otherwise read as a best that nobody made.
-fn encode(saved: Save) -> List<u8> {
+pub fn encode(saved: Save) -> List<u8> {
   claim if decode(result) returns reread { reread == saved }
 
   body = bytes.encode(saved)

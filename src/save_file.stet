@@ -36,3 +36,20 @@ pub fn SaveFile.store(self, game: Save) {
   io.make_folders(@folder)
   io.update(@path(), wait: turn_wait, contents => save.updated(contents, game) else fail @damaged())
 }
+
+// Stores the game only if nothing has been saved, and returns whether it did.
+pub fn SaveFile.store_if_first(self, game: Save) -> Bool {
+  // Looking first needs no turn, and no right to write.
+  if @load() is not none { return false }
+
+  var is_first = false
+  io.make_folders(@folder)
+  io.update(@path(), wait: turn_wait, contents => {
+    claim if contents is some(held) { result == held }
+
+    is_first = contents is none
+    copy (contents else return save.encode(game))
+  })
+
+  is_first
+}

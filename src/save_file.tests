@@ -35,6 +35,22 @@ test "what's stored is loaded, from just one file" {
   expect file.load() == game_after(4) and Fs.files.keys() == ["state/crystals/save"]
 }
 
+test "a game with no play never replaces one that saves at the same time, whatever fails" {
+  (played, idle) = (game_after(4), game_after(0))
+  var is_stored = false
+  simulate(() => {
+    (is_stored, _) = tasks.all(
+      () => {
+        in_state_folder().store(played) catch _ { return false }
+        true
+      },
+      () => in_state_folder().store_if_first(idle) catch _ { false },
+    )
+  })
+
+  if is_stored { expect in_state_folder().load() == played }
+}
+
 test "a state folder that's a file has nothing saved, and can't be saved in" {
   Fs.files["state"] = []
   expect in_state_folder().load() is none

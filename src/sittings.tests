@@ -197,7 +197,8 @@ fn write_crossed() -> Save {
   game.to_save()
 }
 
-test "the options start a slice afresh, which becomes the place, and keep the rest" with scenarios {
+test "the options start a slice afresh, which play makes the place, and keep the rest"
+    with scenarios {
   set_time_limit(240s)
   on_a_machine(() => {
     before = write_crossed()
@@ -213,6 +214,7 @@ test "the options start a slice afresh, which becomes the place, and keep the re
     press(game, "n", "A sketch")
     press(game, "nb", "Seed 7, slice 1")
     press(game, "b", "turns 0")
+    press(game, "xu", "You take back a turn.")
     _ = quit(game)
 
     played = saved().place.slice_id

@@ -42,7 +42,7 @@ fn check_speed() {
     game.press("b")
     game.wait_for("Seed 99, slice 1:")
     opened = Clock.monotonic()
-    game.press("b")
+    game.press("bx")  // With no play, quitting would save nothing.
     game.quit()
     for at, time in [loaded - began, opened - loaded, Clock.monotonic() - opened] {
       least[at] = min(least[at], time)
