@@ -2,6 +2,7 @@
 import exec
 import net
 import tasks
+import unix
 import extra/tui
 import /src/app { App }
 import /src/save_file { SaveFile }
@@ -54,6 +55,19 @@ pub fn Player.start(seed: Int?) -> Player {
 }
 
 pub fn Player.press(self, keys: Str) { @terminal.add(keys.bytes) }
+
+pub fn Player.signal(self, kind: unix.SignalKind) {
+  if Exec.signal(@child, kind, false) is not :done { panic("it couldn't be signaled") }
+}
+
+// Stops the output by the terminal's flow control.
+pub fn Player.stop_output(self) {
+  :ok(found) = Exec.modes(@terminal) else panic("it has no modes")
+  var modes = copy found
+  modes.set([:ixon], true)
+  if Exec.set_modes(@terminal, modes) is not :done { panic("its modes can't be set") }
+  @press("\x13")
+}
 
 // Plays the program's output on the screen, until that shows `text`.
 pub fn Player.wait_for(edit self, text: Str) {
