@@ -77,11 +77,19 @@ pub fn Player.wait_for(edit self, text: Str) {
   }
 }
 
+// The program can't end while the terminal's buffer is full.
+fn Player.read_to_end(self) {
+  while tasks.limit_waits(10s, () => @terminal.next()) is not none {}
+}
+
+pub fn Player.ends_by(take self, kind: unix.SignalKind) -> Bool {
+  @read_to_end()
+  exec.wait_for_end(@child) is :killed(number) and number == kind.number
+}
+
 pub fn Player.quit(take self) {
   @press("q")
-
-  // Read to the end, since it can't end while the terminal's buffer is full.
-  while tasks.limit_waits(10s, () => @terminal.next()) is not none {}
+  @read_to_end()
   if not exec.wait_for_end(@child) is :exited(0) { panic("it didn't end cleanly") }
 }
 

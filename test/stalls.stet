@@ -1,5 +1,5 @@
-// Ends the built program by a signal while its terminal takes no output, and checks that every move
-// which the screen had shown is saved.
+// Ends the built program by each signal that can be caught, and however its terminal has stalled,
+// and checks that every move which the screen had shown is saved.
 import tasks
 import unix { SignalKind }
 import /src/app { App }
@@ -9,9 +9,15 @@ import ./player { Player, saved_game }
 table Stall    | unseen_turns: Size {
   unread       | 5
   flow_control | 0
+  not_stalled  | 0
 }
 
-data Case { stall: Stall, signal: SignalKind }
+// Each of these makes the game write to the terminal, before the signal comes.
+type Prelude = nothing | quit | ctrl_c | ctrl_z | sigcont
+
+data Case { stall: Stall, prelude: Prelude = :nothing, signal: SignalKind }
+
+const harmless: [SignalKind; 4] = [:winch, :chld, :cont, :tstp]
 
 fn pause() { _ = tasks.sleep(100ms) }
 
@@ -34,8 +40,20 @@ fn keeps_moves(case: Case, one_turn: App) -> Bool {
     pause()
   }
 
+  match case.prelude {
+    :nothing => {}
+    :quit => game.press("q")
+    :ctrl_c => game.press("\x03")
+    :ctrl_z => game.press("\x1a")
+    :sigcont => game.signal(:cont)
+  }
+
   pause()
   game.signal(case.signal)
+  if case.stall == :not_stalled {
+    return game.ends_by(case.signal) and has_seen_turns(case.stall)
+  }
+
   signaled = Clock.monotonic()
   while not has_seen_turns(case.stall) and Clock.monotonic() - signaled < 7s { pause() }
 
@@ -48,8 +66,15 @@ fn keeps_moves(case: Case, one_turn: App) -> Bool {
 fn main() {
   var one_turn = App.new(SliceId(7, 1)), cases = List<Case>()
   one_turn.turn(:clockwise)
-  for stall in Stall.all {
-    for signal in [SignalKind.term, :hup] { cases.push(Case { stall, signal }) }
+  for stall in [Stall.unread, :flow_control] {
+    for signal in [SignalKind.hup, :int, :quit, :usr1] { cases.push(Case { stall, signal }) }
+    for prelude in Prelude.all { cases.push(Case { stall, prelude, signal: :term }) }
+  }
+
+  for signal in SignalKind.all {
+    if signal.can_be_received and not harmless.has(signal) {
+      cases.push(Case { stall: :not_stalled, signal })
+    }
   }
 
   losses = cases.filter(case => not keeps_moves(case, one_turn))
