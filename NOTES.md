@@ -20,6 +20,7 @@ None.
 14. `u` only ever puts me on a spot where I've stood in this try, with the stage angle and the count of turns that I had there.
 15. However I use `u`, I can still get across, and never in fewer turns than par.
 16. A game in which I haven't played never changes an existing save.
+17. When a signal that can be caught ends the game, and the disk is sound, no move that I saw is lost, whatever the terminal is doing.
 
 ## Other rules
 - The mote starts on the glass at the left, with the stage at 0°. It's across at the last column on the right, and then can't be moved.
@@ -45,6 +46,7 @@ None.
 - "not saved" is on the picture's lower border, and on the last row of an open page.
 - `q` closes an open page, and otherwise quits at once with code 0, or 1 if the last save fails. Ctrl-C exits with 130 either way.
 - The game saves when I leave, when the notebook gains a crystal, even of a mineral that has its name, and when I get across. It doesn't save at the start, so a new game that's killed before any of those leaves my old place.
+- Any signal that would end the game counts as leaving, even one that was ignored when it started, apart from SIGHUP under `nohup`. The game then exits by that signal. On a stalled terminal it saves at once, but may not exit until the terminal takes output again or is closed.
 - A game in which I haven't played still reads the file when I leave. If that has become damaged or unreadable, it counts as a failed save.
 - Carrying on has no trail, and the second gauge looks right. If I was across, it opens the next slice.
 - A saved place that's bright, has no way across, or has so few turns that it would beat par starts its slice afresh. The notebook and the bests are kept.

@@ -5,10 +5,12 @@ import cli
 import io
 import screen_io { ScreenIo }
 import settings
+import sockets
 import terminal
 import extra/term_ui as ui
 import ./app { App }
 import ./eyepiece { Look }
+import ./rescue { Rescue }
 import ./save { Save }
 import ./save_file { SaveFile }
 import ./slice_id { SliceId, SliceNumber }
@@ -60,7 +62,9 @@ fn Sitting.save(edit self) {
 // Runs the view once, and saves if that gained a crystal or got the mote across.
 fn Sitting.show(edit self, look: Look) {
   (crystals, was_across) = (@game.notebook.specimens.size, @game.crossing.is_across())
+  plays = @game.plays
   view.show(edit @game, look, is_unsaved: @last_save is :failed(_))
+  if @game.plays > plays { Rescue.offer(@game.to_save()) }
   if @game.notebook.specimens.size > crystals or @game.crossing.is_across() and not was_across {
     @save()
   }
@@ -90,19 +94,31 @@ fn first_game(options: Options, take saved: Save?) -> App {
   App.new(SliceId(seed, number), earlier.notebook, earlier.bests)
 }
 
-// Takes over the terminal, runs the view until it ends, saves, and then puts the terminal back.
-fn run_on_screen(edit sitting: Sitting) -> ui.Ending {
+// Runs the view until it ends, and returns how that was and the sitting as it then stands.
+fn play(take sitting: Sitting, screen: terminal.Screen) -> (ui.Ending, Sitting) {
   look: Look = if terminal.palette(:output) is :ansi256 | :true_color { :shaded } else { :stencil }
-  (ending, received) = terminal.full_screen(time_to_stop, screen => with ScreenIo = screen.io() {
-    outcome = ui.run(
+  ending = with ScreenIo = screen.io() {
+    ui.run(
       edit sitting,
       ui.Options { uses_mouse: false },
       (edit draft, edit provider) => with ui.View = edit provider { draft.show(look) },
     )
+  }
 
-    // Signals are still caught here, so a second hangup can't cut the save short.
-    as_cleanup(() => sitting.save())
-    outcome
+  (ending, sitting)
+}
+
+// Takes over the terminal, plays, saves, and then puts the terminal back.
+fn run_on_screen(edit sitting: Sitting) -> ui.Ending {
+  (ending, received) = terminal.full_screen(time_to_stop, screen => {
+    sockets.receive_signals(rescue.fatal_signals, signals => with Rescue = rescue.Mailbox.new() {
+      (outcome, played) = rescue.around(signals, sitting.file, () => play(copy sitting, screen))
+      sitting = played
+
+      // Signals are still caught here, so a second hangup can't cut the save short.
+      as_cleanup(() => sitting.save())
+      outcome
+    })
   })
 
   // If a signal stopped the program, it exits by that signal once main has returned.

@@ -1,0 +1,51 @@
+import sockets { FakeSignals }
+import system { FakeDisk }
+import ./samples
+
+with Fs, Disk, FileInfo, FileControl = FakeDisk.new(),
+  Signals = FakeSignals.new(),
+  Rescue = Mailbox.new()
+
+fn in_state_folder() -> SaveFile { SaveFile { folder: "state/crystals" } }
+
+fn game_after(turns: Int) -> Save {
+  var game = samples.game_on([])
+  for _ in 0..turns { game.turn(:clockwise) }
+  game.to_save()
+}
+
+// Like a write to a stalled terminal, this takes no notice of a signal.
+fn stall(time: Duration) { _ = tasks.uncanceled(forever, () => tasks.sleep(time)) }
+
+test "whenever the signal comes, the latest play is saved while the game is still stuck" {
+  games = [1, 2, 3].map(turns => game_after(turns))
+  Signals.after(Duration.from_ms(each(0, 999, 1000, 1001, 2000, 2500)), :usr1)
+
+  // The rule is for a sound disk, so only the order of the threads varies.
+  simulate(only: [], () => {
+    seen = sockets.receive_signals(fatal_signals, signals => {
+      around(signals, in_state_folder(), () => {
+        for game in games {
+          Rescue.offer(game)
+          stall(1s)
+        }
+
+        stall(2s)  // This is still within the 5 s that the last signal leaves.
+        tasks.uncanceled(forever, () => in_state_folder().load())
+      })
+    })
+
+    expect seen == games[2] and Signals.exit_signal == :usr1
+  })
+}
+
+test "with no signal, it saves nothing" {
+  sockets.receive_signals(fatal_signals, signals => {
+    around(signals, in_state_folder(), () => {
+      Rescue.offer(game_after(1))
+      stall(1s)
+    })
+  })
+
+  expect in_state_folder().load() is none and Signals.exit_signal is none
+}
