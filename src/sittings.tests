@@ -1,6 +1,8 @@
 // Sittings of the real main, one after another or side by side, on a simulated machine. Each begins
 // by making a slice, which is slow, so a test reads the file where it needn't see the screen.
 import codec
+import file_details
+import io
 import extra/tui
 import server/scenarios { HostProcess, becomes_true, read_file_bytes, start_command, write_file }
 import ./app { App }
@@ -262,6 +264,18 @@ test "two games at once keep each other's crystals, and the last to save decides
   })
 }
 
+// Expects the game to print one line that has this name, and to play only with --no-save.
+fn expect_refusal(name: Str) {
+  for options in ["", "--seed 7"] {
+    game = start_command(options, has_terminal: true)
+    expect game.wait_for_exit(10s) == 1
+    [line] = game.terminal_output().lines() else panic("it didn't print just one line")
+    expect line.contains(name) and line.contains("--no-save") and not line.contains("\x1b")
+  }
+
+  _ = quit(start("--no-save --seed 7"))
+}
+
 test "a damaged file is named and left alone, and --no-save still plays" with scenarios {
   set_time_limit(240s)
   on_a_machine(() => {
@@ -269,14 +283,7 @@ test "a damaged file is named and left alone, and --no-save still plays" with sc
     whole = read_file_bytes(path) else panic("it was written")
     damaged = each(copy whole[..whole.size / 2], [], concat(["hello"]))
     write_file(path, damaged)
-    for options in ["", "--seed 7"] {
-      game = start_command(options, has_terminal: true)
-      expect game.wait_for_exit(10s) == 1
-      [line] = game.terminal_output().lines() else panic("it didn't print just one line")
-      expect line.contains(path) and line.contains("--no-save") and not line.contains("\x1b")
-    }
-
-    _ = quit(start("--no-save --seed 7"))
+    expect_refusal(path)
     expect read_file_bytes(path) == damaged
   })
 }
@@ -487,5 +494,33 @@ test "a game with no play leaves a save that was made after it began" with scena
     // It has nothing to write, so a full disk is no failure.
     if each(false, true) { scenarios.main_host().edit_disk(disk => disk.free_bytes = 0) }
     expect quit(game).contains(is_as_it_was) and read_file_bytes(path) == before
+  })
+}
+
+test "a folder on a drive that's away isn't taken for a first game" with scenarios {
+  set_time_limit(240s)
+  on_a_machine(() => {
+    first = start("--seed 7")
+    press(first, "{winning_keys(SliceId(7, 1))}\rxxx", "stage 15° · turns 3")
+    _ = quit(first)
+
+    machine = scenarios.main_host()
+    machine.run_function(
+      () => {
+        io.rename("/state/crystals", "/away")
+        file_details.make_symlink("/drive", "/state/crystals")
+      } catch e {
+        panic("{e}")
+      }
+    )
+    expect_refusal("/state/crystals")
+    expect machine.edit_disk(
+      disk => disk.files.keys() == ["/away/save"] and not disk.is_folder("/drive")
+    )
+
+    machine.run_function(() => io.rename("/away", "/drive") catch e { panic("{e}") })
+    back = start("", "Slice 2")
+    expect screen(back).contains("stage 15° · turns 3")
+    press(back, "b", "par 8 · 8 turns, 0 hints")
   })
 }
