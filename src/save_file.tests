@@ -1,3 +1,4 @@
+import file_details
 import system { FakeDisk, FakeEnv }
 import tasks
 import ./app
@@ -108,4 +109,32 @@ test "games that save at the same time lose nothing that was saved, whatever fai
     expect kept.notebook.specimens.has_all(game.notebook.specimens)
     expect kept.bests.scores.has(game.place.slice_id)
   }
+}
+
+fn all_names() -> List<Text> { io.walk("/", _ => true).map(entry => entry.path.display()) }
+
+test "a link to nothing, as the save or its folder, isn't loaded, and nothing is saved through it" {
+  is_save = each(true, false)
+  folder: Path = if is_save { "state/crystals" } else { "state" }
+  name: Literal = if is_save { "save" } else { "crystals" }
+  io.make_folders(folder)
+  io.save("{folder}/plain", "hello")
+  file_details.make_symlink("gone", "{folder}/second")
+  target: Path =
+    each("gone", "gone/deeper", "/drive/gone", "plain/below", "gone/../plain", "second", "{name}")
+  file_details.make_symlink(target, "{folder}/{name}")
+
+  (file, before) = (in_state_folder(), all_names())
+  expect file.load() fails _
+  expect file.store(game_after(1)) fails _
+  expect file.store_if_first(game_after(1)) fails _
+  expect all_names() == before
+}
+
+test "a folder that's a link to an empty one has nothing saved yet" {
+  io.make_folders("/drive")
+  io.make_folders("state")
+  file_details.make_symlink("/drive", "state/crystals")
+  expect in_state_folder().load() is none and in_state_folder().store_if_first(game_after(1))
+  expect Fs.files.keys() == ["/drive/save"]
 }
