@@ -16,7 +16,7 @@ None.
 10. No saved crystal is ever lost, and no best ever gets worse, whatever the options, and however many games are running.
 11. Leaving mid-slice and carrying on changes nothing: the same keys give the same turns, notebook and result as in one sitting.
 12. Every best is a crossing that I made, on that seed and slice.
-13. A save that's interrupted leaves the old file or the new, whole. A file that's damaged or can't be read is never overwritten.
+13. A save that's interrupted leaves the old file or the new, whole. A file that's damaged or can't be read is never taken for a first game, and never overwritten.
 14. `u` only ever puts me on a spot where I've stood in this try, with the stage angle and the count of turns that I had there.
 15. However I use `u`, I can still get across, and never in fewer turns than par.
 16. A game in which I haven't played never changes an existing save.
@@ -53,7 +53,7 @@ None.
 - A save from before there was a `u` doesn't say where my turns were made. It carries on with its count of turns, and only later ones can be taken back. So does a save whose moves can't have led to its place, or would beat par if they were taken back.
 - A crossing is compared with the bests that this game began with or has made. Another game's show at the next start.
 - A result and its best that are too long for one row of 80 columns also take the row of the second gauge, which by then shows only the edge of the slide.
-- A file with any byte changed counts as damaged. If that happens during a game, its saves fail.
+- A file with any byte changed counts as damaged. If the file becomes damaged or unreadable during a game, its saves fail.
 - The file can't be a link that leads out of its folder, and then counts as unreadable. The folder itself can be a link.
-- If the state folder is missing, or isn't a folder, nothing is saved there yet, and the game starts.
+- If the state folder or `crystals` isn't a folder, nothing is saved there yet, and the game starts.
 - A save waits up to 3 seconds for another game's, and then fails. A failed save is tried again at the next crystal or crossing, or when I leave.

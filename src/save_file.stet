@@ -1,6 +1,7 @@
 // The file that the game is saved in. Several games may share it.
 import io
 import settings
+import system { FileKind }
 import ./save { Save }
 
 // How long a save waits for another game's. The screen stands still meanwhile, and after a signal
@@ -9,10 +10,15 @@ const turn_wait = 3s
 
 pub data SaveFile { folder: Path }
 
-pub data DamagedFile { path: Text }
+pub table Problem | words: LogLine {
+  damaged         | "is damaged"
+  link_to_nothing | "is a link to nothing"
+}
 
-pub DamagedFile is Shown {
-  fn text(self) -> LogLine { "{@path} is damaged" }
+pub data Unreadable { path: Text, problem: Problem }
+
+pub Unreadable is Shown {
+  fn text(self) -> LogLine { "{@path} {@problem.words}" }
 }
 
 // Returns none if the environment names no place for it.
@@ -23,18 +29,36 @@ pub fn locate() -> SaveFile? {
 
 pub fn SaveFile.path(self) -> Path { "{@folder}/save" }
 
-fn SaveFile.damaged(self) -> DamagedFile { DamagedFile { path: @path().display() } }
+fn unreadable(path: Path, problem: Problem) -> Unreadable {
+  Unreadable { path: path.display(), problem }
+}
+
+// Returns what has this name, without following a link there.
+fn kind_at(path: Path) -> FileKind? {
+  io.stat_no_follow(path)?.kind catch io.Error { reason: :not_folder, .. } { none }
+}
+
+// Returns false if nothing has been saved, and fails if something is in the way of knowing.
+fn SaveFile.is_there(self) -> Bool {
+  for path in [@folder, @path()] {
+    if kind_at(path) == :link and io.stat(path) is none { fail unreadable(path, :link_to_nothing) }
+  }
+
+  kind_at(@path()) is not none
+}
 
 // Returns none if nothing has been saved.
 pub fn SaveFile.load(self) -> Save? {
-  contents = io.read(@path()) catch io.Error { reason: :missing | :not_folder, .. } { return none }
-  save.decode(contents) else fail @damaged()
+  if not @is_there() { return none }
+  save.decode(io.read(@path())) else fail unreadable(@path(), :damaged)
 }
 
 // Adds the game to whatever the file holds by now.
 pub fn SaveFile.store(self, game: Save) {
-  io.make_folders(@folder)
-  io.update(@path(), wait: turn_wait, contents => save.updated(contents, game) else fail @damaged())
+  if not @is_there() { io.make_folders(@folder) }
+  io.update(@path(), wait: turn_wait, contents => {
+    save.updated(contents, game) else fail unreadable(@path(), :damaged)
+  })
 }
 
 // Stores the game only if nothing has been saved, and returns whether it did.
