@@ -82,6 +82,17 @@ fn Player.read_to_end(self) {
   while tasks.limit_waits(10s, () => @terminal.next()) is not none {}
 }
 
+// Returns all that the program printed, if it exits with 1 and is never silent for a second.
+pub fn Player.refusal(take self) -> Text? {
+  var output = List<u8>()
+  loop {
+    more = tasks.limit_waits(1s, () => @terminal.next()) catch _ { return none }
+    output.extend(more else break)
+  }
+
+  if exec.wait_for_end(@child) is :exited(1) { output.utf8_lossy() } else { none }
+}
+
 pub fn Player.ends_by(take self, kind: unix.SignalKind) -> Bool {
   @read_to_end()
   exec.wait_for_end(@child) is :killed(number) and number == kind.number
