@@ -138,3 +138,17 @@ test "a folder that's a link to an empty one has nothing saved yet" {
   expect in_state_folder().load() is none and in_state_folder().store_if_first(game_after(1))
   expect Fs.files.keys() == ["/drive/save"]
 }
+
+test "if the folder is a link, the save may link to a file in it by either of its full paths" {
+  file = SaveFile { folder: "/state//crystals" }
+  io.make_folders("/drive")
+  io.make_folders("/state")
+  file_details.make_symlink("/drive", "/state/crystals")
+  file.store(game_after(1))
+  io.rename("/drive/save", "/drive/kept")
+  target: Path = each("/drive/kept", "/state/crystals/kept", "../drive/kept")
+  file_details.make_symlink(target, "/drive/save")
+  expect file.load() == game_after(1)
+  file.store(game_after(4))
+  expect file.load() == game_after(4) and Fs.files.keys() == ["/drive/kept"]
+}
