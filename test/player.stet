@@ -37,6 +37,7 @@ pub fn Player.start(seed: Int?) -> Player {
   options = exec.Start {
     input: :terminal,
     output: :terminal,
+    error: :terminal,
     rows: 24,
     columns: 80,
     settings: [exec.EnvVar { name: "XDG_STATE_HOME", value: "state" }],
