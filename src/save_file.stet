@@ -1,4 +1,5 @@
 // The file that the game is saved in. Several games may share it.
+import file_details
 import io
 import settings
 import system { FileKind }
@@ -8,11 +9,16 @@ import ./save { Save }
 // the program has only a little longer than this.
 const turn_wait = 3s
 
+// Linux gives up on a chain of links after this many.
+const max_links = 40
+
 pub data SaveFile { folder: Path }
 
 pub table Problem | words: LogLine {
   damaged         | "is damaged"
   link_to_nothing | "is a link to nothing"
+  link_out        | "is a link that leads out of its folder"
+  not_a_file      | "isn't an ordinary file"
 }
 
 pub data Unreadable { path: Text, problem: Problem }
@@ -38,13 +44,47 @@ fn kind_at(path: Path) -> FileKind? {
   io.stat_no_follow(path)?.kind catch io.Error { reason: :not_folder, .. } { none }
 }
 
-// Returns false if nothing has been saved, and fails if something is in the way of knowing.
-fn SaveFile.is_there(self) -> Bool {
-  for path in [@folder, @path()] {
-    if kind_at(path) == :link and io.stat(path) is none { fail unreadable(path, :link_to_nothing) }
+fn names_in(path: Str) -> List<Text> {
+  path.split('/').filter(name => name != "" and name != ".").map(name => "{name}")
+}
+
+// Returns the name in the folder that this link there points to, or none if it points elsewhere.
+// That goes by its text, since the program's limits print advice if it follows one that leads out.
+fn SaveFile.linked_name(self, link: Path) -> Text? {
+  target = system.decode_file_name(file_details.link_target(link))
+  real_folder = names_in(io.real_path(@folder))
+  var reached = if target.starts_with("/") { List<Text>() } else { copy real_folder }
+  for name in names_in(target) {
+    // Any other name may itself be a link, so there's no telling what's above it.
+    is_real = reached == real_folder.first_items(reached.size)
+    if name == ".." and is_real { _ = reached.pop() } else { reached.push(name) }
   }
 
-  kind_at(@path()) is not none
+  name = try reached.pop()
+  if reached == real_folder or reached == names_in(@folder.display()) { name } else { none }
+}
+
+// Returns false if nothing has been saved. Fails unless the save is an ordinary file, or a link to
+// one in the same folder.
+fn SaveFile.is_there(self) -> Bool {
+  if kind_at(@folder) == :link and io.stat(@folder) is none {
+    fail unreadable(@folder, :link_to_nothing)
+  }
+
+  var path = @path()
+  for links in 0..=max_links {
+    match kind_at(path) {
+      none => if links == 0 { return false } else { break }
+      some(:file) => return true
+      some(:link) => {
+        name = @linked_name(path) else fail unreadable(@path(), :link_out)
+        path = "{@folder}/{name}"
+      }
+      else => fail unreadable(@path(), :not_a_file)
+    }
+  }
+
+  fail unreadable(@path(), :link_to_nothing)
 }
 
 // Returns none if nothing has been saved.
