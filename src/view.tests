@@ -916,3 +916,25 @@ test "the help names u, and so do the keys under the slice, with all the others"
 test "at 80 by 24, the help needs no scrolling, however many colors there are" {
   expect scroll_through((80, 24), game_on([]), "?", each(Look.all)).size == 1
 }
+
+test "U, T, N, B, R and Q work with Shift or Caps Lock" {
+  var game = game_on([(:olivine, 3)])
+  expect_after(edit game, "XXU", "5° · turns 1", taken_back)
+  expect play(edit game, "T").contains("the trail")
+  expect play(edit game, "N").contains("Notebook") and not play(edit game, "N").contains("Notebook")
+  expect play(edit game, "B").contains("Best crossings")
+  expect not play(edit game, "Q").contains("Best crossings")
+  expect play(edit game, "R").contains("stage 0° · turns 0")
+
+  var session = ui.Session.new((80, 24))
+  session.send_keys("Q")
+  _ = render(edit session, edit game)
+  expect session.has_quit()
+}
+
+test "J and K scroll a page, and the mote stays put" {
+  var game = game_on([(:olivine, 3)])
+  top = page_lines(play_on((40, 24), edit game, "?"))
+  expect page_lines(play_on((40, 24), edit game, "JJK"))[0] == top[1]
+  expect game.crossing.pose == slice.start
+}
