@@ -4,6 +4,7 @@ import ./bests { Bests, Score }
 import ./notebook
 import ./puzzle { Puzzle }
 import ./samples { game_on, jumbled_game }
+import ./save
 import ./screens
 import ./search
 import ./slice_id { SliceId }
@@ -937,4 +938,25 @@ test "J and K scroll a page, and the mote stays put" {
   top = page_lines(play_on((40, 24), edit game, "?"))
   expect page_lines(play_on((40, 24), edit game, "JJK"))[0] == top[1]
   expect game.crossing.pose == slice.start
+}
+
+// Returns the screen, the game and whether it has quit.
+fn outcome_of(take game: App, keys: Str) -> (Text, save.Save, Bool) {
+  var session = ui.Session.new((40, 24))
+  session.send_keys(keys)
+  (render(edit session, edit game), game.to_save(), session.has_quit())
+}
+
+test "every capital does just what its small letter does, apart from a dash on the slice" {
+  set_time_limit(120s)
+  var game = game_on([(:olivine, 3)])
+  game.turn(:clockwise)
+
+  // A page starts a line down, so that it can scroll either way.
+  before = each("", "?j", "nj", "bj", "LLL")
+  for letter in "abcdefghijklmnopqrstuvwxyz".chars {
+    if before == "" and letter is 'h' | 'j' | 'k' | 'l' { continue }
+    small = "{letter}"
+    expect outcome_of(game, "{before}{small.upper_ascii()}") == outcome_of(game, "{before}{small}")
+  }
 }
