@@ -59,15 +59,18 @@ pub fn show(edit game: App, look: Look, is_unsaved: Bool = false) {
   }
 }
 
+// Shift may still be held from a dash, or Caps Lock may be on, so a capital counts too.
+fn is_typed(letter: Char) -> Bool {
+  ui.is_pressed(:char(letter)) or ui.is_pressed(:char(letter.upper_ascii()))
+}
+
 // `key` is the one that opened the page, which also closes it.
 fn page(edit game: App, title: Str, key: Char, is_unsaved: Bool, contents: fn()) {
   ui.dialog("page", title, width: :fixed(80), () => {
     contents()
-    if ui.is_pressed(:char('j')) { ui.scroll_by(pages.scroller, 1) }
-    if ui.is_pressed(:char('k')) { ui.scroll_by(pages.scroller, -1) }
-    if ui.is_pressed(:escape, help: "close")
-        or ui.is_pressed(:char(key))
-        or ui.is_pressed(:char('q')) {
+    if is_typed('j') { ui.scroll_by(pages.scroller, 1) }
+    if is_typed('k') { ui.scroll_by(pages.scroller, -1) }
+    if ui.is_pressed(:escape, help: "close") or is_typed(key) or is_typed('q') {
       game.open_page = none
     }
 
@@ -85,17 +88,16 @@ fn handle_keys(edit game: App) {
     if ui.is_pressed(arrow, mods: :shift) or ui.is_pressed(:char(capital)) { game.dash(direction) }
   }
 
-  // Shift may still be held from a dash.
-  if ui.is_pressed(:char('z')) or ui.is_pressed(:char('Z')) { game.turn(:counterclockwise) }
-  if ui.is_pressed(:char('x')) or ui.is_pressed(:char('X')) { game.turn(:clockwise) }
-  if ui.is_pressed(:char('u')) { game.take_back() }
+  if is_typed('z') { game.turn(:counterclockwise) }
+  if is_typed('x') { game.turn(:clockwise) }
+  if is_typed('u') { game.take_back() }
   if ui.is_pressed(:enter) { game.next_slice() }
-  if ui.is_pressed(:char('n')) { game.open_page = :notebook }
-  if ui.is_pressed(:char('b')) { game.open_page = :bests }
+  if is_typed('n') { game.open_page = :notebook }
+  if is_typed('b') { game.open_page = :bests }
   if ui.is_pressed(:char('?')) { game.open_page = :help }
-  if ui.is_pressed(:char('t')) { game.take_hint() }
-  if ui.is_pressed(:char('r')) { game.restart() }
-  if ui.is_pressed(:char('q')) { ui.quit() }
+  if is_typed('t') { game.take_hint() }
+  if is_typed('r') { game.restart() }
+  if is_typed('q') { ui.quit() }
 }
 
 fn microscope(game: App, look: Look, plan: Layout, rows: Size, is_unsaved: Bool) {
