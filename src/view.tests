@@ -960,3 +960,15 @@ test "every capital does just what its small letter does, apart from a dash on t
     expect outcome_of(game, "{before}{small.upper_ascii()}") == outcome_of(game, "{before}{small}")
   }
 }
+
+test "a result has commas in both of its numbers" {
+  set_time_limit(120s)
+  var game = App.new(SliceId(7, 1))
+  for _ in 0..500 {
+    game.turn(:clockwise)
+    game.turn(:counterclockwise)
+  }
+
+  follow_best_way(edit game)
+  expect play(edit game, "").contains("Across in 1,008 turns, 1,000 over par!")
+}
