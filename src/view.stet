@@ -250,7 +250,7 @@ fn result_lines(game: App) -> List<Text> {
 fn result_text(game: App) -> Text {
   turns = game.crossing.turns.with_noun("turn", "turns")
   extra = game.crossing.turns - game.crossing.fewest_turns
-  verdict = if extra == 0 { "the fewest possible" } else { "{extra} over par" }
+  verdict = if extra == 0 { "the fewest possible" } else { "{extra.with_commas()} over par" }
   help = if game.hints_taken == 0 {
     ""
   } else {
