@@ -55,5 +55,5 @@ None.
 - A result and its best that are too long for one row of 80 columns also take the row of the second gauge, which by then shows only the edge of the slide.
 - A file with any byte changed counts as damaged. If the file becomes damaged or unreadable during a game, its saves fail.
 - A link in the save's place has to point straight into its own folder: by a relative path, by the path that the game was given, or by the folder's real path. So does each link in a chain. One into a subfolder, or by way of some other link, counts as leading out. The folder itself can be a link.
-- If the state folder or `crystals` isn't a folder, nothing is saved there yet, and the game starts.
+- If the state folder or `crystals` is a file, nothing is saved there yet, and the game starts.
 - A save waits up to 3 seconds for another game's, and then fails. A failed save is tried again at the next crystal or crossing, or when I leave.
