@@ -79,7 +79,7 @@ pub proof fn other_grains_go_dark_four_times(grain: Grain, angle: Angle) {
     == (angle == first or angle == first + 18 or angle == first + 36 or angle == first + 54)
 }
 
-// How far from dark a mineral stays dim, as NOTES.md gives it.
+// How far from dark a mineral stays dim, as README.md gives it.
 spec fn dim_degrees(mineral: Mineral) -> Int {
   if mineral == :quartz { 15 } else if mineral is :muscovite | :calcite { 5 } else { 10 }
 }
