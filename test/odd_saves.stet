@@ -114,8 +114,8 @@ fn check_change_in_play() {
     before = contents()
     game.press("xq")
     output = game.refusal() else panic("it didn't exit with 1")
-    goodbye = output.cut_text("\x1b[?1049l").1 else panic("it didn't leave the screen")
-    [_, line] = goodbye.lines() else panic("it didn't print just the options and one line")
+    [_, line] =
+      player.goodbye_in(output).lines() else panic("it didn't print just the options and one line")
     if not line.contains(words) or contents() != before { panic("it didn't refuse to save") }
   }
 }

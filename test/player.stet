@@ -34,6 +34,16 @@ pub type Player { child: exec.Child, terminal: net.Conn, screen: tui.Pane }
 // With no seed, it carries on from the saved place.
 pub fn Player.start(seed: Int?) -> Player {
   program = Env.get("PROGRAM") else panic("PROGRAM isn't set")
+  number = seed else return Player.launch("{program}")
+  Player.launch("{program} --seed {number}")
+}
+
+// The line has to end by `exec "$PROGRAM"`, or the shell would get the game's signals.
+pub fn Player.start_by_shell(line: Text) -> Player {
+  Player.launch(exec.any_command(["sh", "-c", line]))
+}
+
+fn Player.launch(command: exec.Command) -> Player {
   options = exec.Start {
     input: :terminal,
     output: :terminal,
@@ -44,13 +54,7 @@ pub fn Player.start(seed: Int?) -> Player {
     input_permit: exec.any_input(),
   }
 
-  started = if seed is some(number) {
-    exec.start("{program} --seed {number}", options)
-  } else {
-    exec.start("{program}", options)
-  }
-
-  :started(child) = take started else panic("it didn't start")
+  :started(child) = exec.start(command, options) else panic("it didn't start")
   terminal = (Exec.stream(child, :input) else panic("it has no terminal")).into_owner()
   Player { child, terminal, screen: tui.Pane.new(80, 24, 0) }
 }
@@ -70,6 +74,8 @@ pub fn Player.stop_output(self) {
   @press("\x13")
 }
 
+pub fn Player.resume_output(self) { @press("\x11") }
+
 // Plays the program's output on the screen, until that shows `text`.
 pub fn Player.wait_for(edit self, text: Str) {
   while not @screen.frame(0).text().contains(text) {
@@ -79,8 +85,15 @@ pub fn Player.wait_for(edit self, text: Str) {
 }
 
 // The program can't end while the terminal's buffer is full.
-fn Player.read_to_end(self) {
-  while tasks.limit_waits(10s, () => @terminal.next()) is not none {}
+fn Player.read_to_end(self) -> Text {
+  var output = List<u8>()
+  while tasks.limit_waits(10s, () => @terminal.next()) is some(more) { output.extend(more) }
+  output.utf8_lossy()
+}
+
+// Returns what the program printed once it had left its full screen.
+pub fn goodbye_in(output: Str) -> Str {
+  output.cut_text("\x1b[?1049l").1 else panic("it didn't leave the screen")
 }
 
 // Returns all that the program printed, if it exits with 1 and is never silent for a second.
@@ -94,14 +107,16 @@ pub fn Player.refusal(take self) -> Text? {
   if exec.wait_for_end(@child) is :exited(1) { output.utf8_lossy() } else { none }
 }
 
-pub fn Player.ends_by(take self, kind: unix.SignalKind) -> Bool {
-  @read_to_end()
-  exec.wait_for_end(@child) is :killed(number) and number == kind.number
+// Returns the rest of what the program printed, if it exits by this signal.
+pub fn Player.ends_by(take self, kind: unix.SignalKind) -> Text? {
+  output = @read_to_end()
+  :killed(number) = exec.wait_for_end(@child) else return none
+  if number == kind.number { output } else { none }
 }
 
 pub fn Player.quit(take self) {
   @press("q")
-  @read_to_end()
+  _ = @read_to_end()
   if not exec.wait_for_end(@child) is :exited(0) { panic("it didn't end cleanly") }
 }
 

@@ -51,7 +51,7 @@ fn keeps_moves(case: Case, one_turn: App) -> Bool {
   pause()
   game.signal(case.signal)
   if case.stall == :not_stalled {
-    return game.ends_by(case.signal) and has_seen_turns(case.stall)
+    return game.ends_by(case.signal) is not none and has_seen_turns(case.stall)
   }
 
   signaled = Clock.monotonic()
