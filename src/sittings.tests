@@ -38,6 +38,13 @@ fn press(game: HostProcess, keys: Str, expected: Str) {
   expect screen(game).contains(expected)
 }
 
+fn expect_no_change(game: HostProcess, keys: Str) {
+  before = screen(game)
+  game.type_text(keys)
+  scenarios.wait(1s)
+  expect screen(game) == before
+}
+
 fn start(options: Str, expected: Str = "Slice") -> HostProcess {
   game = start_command(options, has_terminal: true)
   press(game, "", expected)
@@ -45,8 +52,8 @@ fn start(options: Str, expected: Str = "Slice") -> HostProcess {
 }
 
 // Returns what's printed once the screen has been left.
-fn quit(game: HostProcess, exit_code: Int = 0) -> Text {
-  game.type_text("q")
+fn quit(game: HostProcess, exit_code: Int = 0, key: Str = "q") -> Text {
+  game.type_text(key)
   expect game.wait_for_exit(10s) == exit_code
   game.terminal_output().cut_text("\x1b[?1049l").1 else panic("it didn't leave the screen")
 }
@@ -522,5 +529,64 @@ test "a folder on a drive that's away isn't taken for a first game" with scenari
     back = start("", "Slice 2")
     expect screen(back).contains("stage 15° · turns 3")
     press(back, "b", "par 8 · 8 turns, 0 hints")
+  })
+}
+
+test "with a file in the folder's place, the game starts, and says on leaving that it can't save"
+    with scenarios {
+  set_time_limit(240s)
+  on_a_machine(() => {
+    write_file("/state/crystals", "hello")
+    game = start("--seed 7")
+    press(game, "x", "turns 1")
+    expect not screen(game).contains("not saved")
+    (key, exit_code) = each(("q", 1), ("\x03", 130))
+    goodbye = quit(game, exit_code, key)
+    expect goodbye.contains("can't save the game") and not goodbye.contains("Your game is saved.")
+    expect scenarios.read_file("/state/crystals") == "hello"
+  })
+}
+
+test "a restart after a crossing carries on at that slice, and keeps the best" with scenarios {
+  set_time_limit(240s)
+  on_a_machine(() => {
+    first = start("--seed 7")
+    press(first, "{winning_keys(SliceId(7, 1))}rxx", "stage 10° · turns 2")
+    _ = quit(first)
+
+    second = start("", "Slice 1")
+    expect screen(second).contains("stage 10° · turns 2")
+    press(second, "b", "par 8 · 8 turns, 0 hints")
+    press(second, "buuu", "There's no turn to take back.")
+    expect screen(second).contains("stage 0° · turns 0")
+  })
+}
+
+test "the second gauge looks the way of the last step tried, until a restart or a new sitting"
+    with scenarios {
+  set_time_limit(240s)
+  on_a_machine(() => {
+    game = start("--seed 7")
+    press(game, "xh", "Next left  the edge of the slide")
+    press(game, "u", "You take back a turn.")
+    expect screen(game).contains("Next left  the edge of the slide")
+    press(game, "r", "Next right")
+    press(game, "k", "Next up")
+    _ = quit(game)
+    expect screen(start("", "Welcome back")).contains("Next right")
+  })
+}
+
+test "no page opens over another, and q closes a page before it quits" with scenarios {
+  set_time_limit(240s)
+  on_a_machine(() => {
+    game = start("--seed 7")
+    press(game, "n", "Notebook")
+    expect_no_change(game, "b?")
+    press(game, "qb", "No bests yet")
+    expect_no_change(game, "n?")
+    press(game, "q", "Slice 1")
+    expect game.wait_for_exit(1s) is none and not screen(game).contains("No bests yet")
+    _ = quit(game)
   })
 }

@@ -972,3 +972,11 @@ test "a result has commas in both of its numbers" {
   follow_best_way(edit game)
   expect play(edit game, "").contains("Across in 1,008 turns, 1,000 over par!")
 }
+
+test "below 80 columns, the title has a row of its own, unless there are fewer than 20 rows" {
+  var game = App.new(SliceId(7, 1))
+  tall = play_on((79, 20), edit game, "")
+  expect tall.lines()[0].trim() == "Slice 1: Garnet gneiss" and picture_rows(tall) == (1, 10)
+  short = play_on((79, 19), edit game, "")
+  expect short.starts_with("╭─ Slice 1: Garnet gneiss ─") and picture_rows(short) == (0, 14)
+}
