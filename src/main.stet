@@ -14,6 +14,7 @@ import ./rescue { Rescue }
 import ./save { Save }
 import ./save_file { SaveFile }
 import ./slice_id { SliceId, SliceNumber }
+import ./snapshot { SaveOutcome, Snapshot }
 import ./view
 
 // Cross a slice of rock under a polarizing microscope, walking only on dark grains.
@@ -29,42 +30,33 @@ Options is cli.Cli { seed as "--seed N", slice as "--slice N" }
 // Nothing writes to the file without merging.
 claim never uses files except [SaveFile.load, SaveFile.store, SaveFile.store_if_first]
 
+// Nor does anything replace a save without asking whether there has been play.
+claim never uses SaveFile.store except [Snapshot.save_to]
+
 // A seed that the program picks is short, so that it's easy to pass on.
 const seed_choices = 1_000_000
 
 // How long the program has to finish after a signal such as SIGTERM.
 const time_to_stop = 5s
 
-type SaveOutcome = not_tried | stored | left_as_it_was | failed(reason: Text)
-
-// `file` is none if the game isn't to be saved.
-type Sitting { game: App, file: SaveFile?, last_save: SaveOutcome = :not_tried }
+// `file` is none if the game isn't to be saved, and `last_save` is none until a save is tried.
+type Sitting { game: App, file: SaveFile?, last_save: SaveOutcome? = none }
 
 fn Sitting.save(edit self) {
-  // Only play can replace a saved place.
   claim if old @game.plays == 0 { SaveFile.store never called }
 
   file = @file else return
-  @last_save = {
-    if @game.plays > 0 {
-      file.store(@game.to_save())
-      :stored
-    } else if file.store_if_first(@game.to_save()) {
-      :stored
-    } else {
-      :left_as_it_was
-    }
-  } catch e {
-    :failed("{e}")
-  }
+  @last_save = Snapshot.of(@game).save_to(file)
 }
+
+fn Sitting.is_unsaved(self) -> Bool { @last_save is some(:failed(_)) }
 
 // Runs the view once, and saves if that gained a crystal or got the mote across.
 fn Sitting.show(edit self, look: Look) {
   (crystals, was_across) = (@game.notebook.specimens.size, @game.crossing.is_across())
   plays = @game.plays
-  view.show(edit @game, look, is_unsaved: @last_save is :failed(_))
-  if @game.plays > plays { Rescue.offer(@game.to_save()) }
+  view.show(edit @game, look, is_unsaved: @is_unsaved())
+  if @game.plays > plays { Rescue.offer(Snapshot.of(@game)) }
   if @game.notebook.specimens.size > crystals or @game.crossing.is_across() and not was_across {
     @save()
   }
@@ -130,8 +122,8 @@ fn say_goodbye(sitting: Sitting) {
   last = sitting.game.slice_id
   Console.print("To play this slice again: crystals --seed {last.seed} --slice {last.number}")
   advice = "To carry on, run crystals with no options."
-  match sitting.last_save {
-    :not_tried => {}
+  outcome = sitting.last_save else return
+  match outcome {
     :stored => Console.print("Your game is saved. {advice}")
     :left_as_it_was => Console.print("You didn't play, so your saved game is as it was. {advice}")
     :failed(reason) => io.print_error("crystals: can't save the game: {reason}")
@@ -160,7 +152,7 @@ pub fn main() -> u8 {
 
   say_goodbye(sitting)
   match ending {
-    :quit => if sitting.last_save is :failed(_) { 1 } else { 0 }
+    :quit => if sitting.is_unsaved() { 1 } else { 0 }
     :interrupted => 130  // as a shell reports Ctrl-C
   }
 }

@@ -4,8 +4,8 @@ import cores
 import sockets { SignalQueue }
 import tasks
 import unix { SignalKind }
-import ./save { Save }
 import ./save_file { SaveFile }
+import ./snapshot { Snapshot }
 
 // The signals that can be caught, and would otherwise end the program.
 pub const fatal_signals: List<SignalKind> =
@@ -17,7 +17,7 @@ const changed = tasks.Notify.new()
 type Phase = playing | signaled | ended
 
 // What the two threads share.
-pub type Mailbox { latest: Save? = none, reached: Phase = :playing }
+pub type Mailbox { latest: Snapshot? = none, reached: Phase = :playing }
 
 pub locked port Rescue = Mailbox { offer, take_latest, advance, phase }
 
@@ -26,12 +26,12 @@ locked port Threads = cores.Crew<()>
 pub fn Mailbox.new() -> Mailbox { Mailbox {} }
 
 // Call this at each play, before the screen shows it.
-pub fn Mailbox.offer(edit self, take game: Save) {
+pub fn Mailbox.offer(edit self, take game: Snapshot) {
   @latest = game
   changed.wake_all()
 }
 
-fn Mailbox.take_latest(edit self) -> Save? { @latest.take() }
+fn Mailbox.take_latest(edit self) -> Snapshot? { @latest.take() }
 
 fn Mailbox.advance(edit self, next: Phase) {
   if @reached != :ended { @reached = next }
@@ -51,7 +51,7 @@ fn watch(signals: SignalQueue, file: SaveFile?) {
   Rescue.advance(:signaled)
   while changed.wait_for_item(() => Rescue.take_latest()) is :ok(game) {
     // If the main thread ever gets free, it tries again, and says what went wrong.
-    file?.store(game) catch _ {}
+    if file is some(destination) { _ = game.save_to(destination) }
   }
 }
 

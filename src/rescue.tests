@@ -8,10 +8,10 @@ with Fs, Disk, FileInfo, FileControl = FakeDisk.new(),
 
 fn in_state_folder() -> SaveFile { SaveFile { folder: "state/crystals" } }
 
-fn game_after(turns: Int) -> Save {
+fn game_after(turns: Int) -> Snapshot {
   var game = samples.game_on([])
   for _ in 0..turns { game.turn(:clockwise) }
-  game.to_save()
+  Snapshot.of(game)
 }
 
 // Like a write to a stalled terminal, this takes no notice of a signal.
@@ -35,8 +35,22 @@ test "whenever the signal comes, the latest play is saved while the game is stil
       })
     })
 
-    expect seen == games[2] and Signals.exit_signal == :usr1
+    expect seen == games[2].contents and Signals.exit_signal == :usr1
   })
+}
+
+test "a game with no play doesn't replace a save, even if it's offered" {
+  (played, idle) = (game_after(1), game_after(0))
+  in_state_folder().store(played.contents)
+  Signals.after(1s, :usr1)
+  sockets.receive_signals(fatal_signals, signals => {
+    around(signals, in_state_folder(), () => {
+      Rescue.offer(idle)
+      stall(2s)
+    })
+  })
+
+  expect in_state_folder().load() == played.contents and Signals.exit_signal == :usr1
 }
 
 test "with no signal, it saves nothing" {
