@@ -5,7 +5,7 @@ import cli
 import io
 import screen_io { ScreenIo }
 import settings
-import sockets
+import sockets { SignalQueue }
 import terminal
 import extra/term_ui as ui
 import ./app { App }
@@ -51,15 +51,29 @@ fn Sitting.save(edit self) {
 
 fn Sitting.is_unsaved(self) -> Bool { @last_save is some(:failed(_)) }
 
-// Runs the view once, and saves if that gained a crystal or got the mote across.
-fn Sitting.show(edit self, look: Look) {
-  (crystals, was_across) = (@game.notebook.specimens.size, @game.crossing.is_across())
-  plays = @game.plays
-  view.show(edit @game, look, is_unsaved: @is_unsaved())
-  if @game.plays > plays { Rescue.offer(Snapshot.of(@game)) }
-  if @game.notebook.specimens.size > crystals or @game.crossing.is_across() and not was_across {
-    @save()
+// How far a game has come. Comparing two of these shows what a key has done.
+data Progress { plays: Size, crystals: Size, is_across: Bool }
+
+fn progress_of(game: App) -> Progress {
+  Progress {
+    plays: game.plays,
+    crystals: game.notebook.specimens.size,
+    is_across: game.crossing.is_across(),
   }
+}
+
+// A new crystal or a crossing is saved at once. Other play waits until the player leaves.
+fn is_milestone(before: Progress, now: Progress) -> Bool {
+  now.crystals > before.crystals or now.is_across and not before.is_across
+}
+
+// Call this before the screen shows what has happened, so that a signal can't lose it.
+fn Sitting.keep_progress(edit self, before: Progress) {
+  now = progress_of(@game)
+
+  // The view runs many times for each key, and a snapshot copies the whole notebook.
+  if now.plays > before.plays { Rescue.offer(Snapshot.of(@game)) }
+  if is_milestone(before, now) { @save() }
 }
 
 fn draw_seed(other_than: Int?) -> Int {
@@ -69,7 +83,8 @@ fn draw_seed(other_than: Int?) -> Int {
   }
 }
 
-fn first_game(options: Options, take saved: Save?) -> App {
+// Carries on from the saved place, unless there is none or the options ask for another slice.
+fn opening_game(options: Options, take saved: Save?) -> App {
   claim result.plays == 0
   claim if saved is some(kept) {
     identical((result.notebook, result.bests), (kept.notebook, kept.bests))
@@ -90,26 +105,39 @@ fn first_game(options: Options, take saved: Save?) -> App {
 fn play(take sitting: Sitting, screen: terminal.Screen) -> (ui.Ending, Sitting) {
   look: Look = if terminal.palette(:output) is :ansi256 | :true_color { :shaded } else { :stencil }
   ending = with ScreenIo = screen.io() {
-    ui.run(
-      edit sitting,
-      ui.Options { uses_mouse: false },
-      (edit draft, edit provider) => with ui.View = edit provider { draft.show(look) },
-    )
+    ui.run(edit sitting, ui.Options { uses_mouse: false }, (edit draft, edit provider) => {
+      before = progress_of(draft.game)
+      with ui.View = edit provider { view.show(edit draft.game, look, draft.is_unsaved()) }
+      draft.keep_progress(before)
+    })
   }
 
   (ending, sitting)
 }
 
-// Takes over the terminal, plays, saves, and then puts the terminal back.
+fn play_and_save(
+  edit sitting: Sitting,
+  screen: terminal.Screen,
+  signals: SignalQueue,
+) -> ui.Ending {
+  // The closure runs beside a second thread, so it can't edit what it captures. It plays on a copy
+  // of the sitting, and hands that back.
+  (ending, played) = with Rescue = rescue.Mailbox.new() {
+    rescue.run_with_rescue(signals, sitting.file, () => play(copy sitting, screen))
+  }
+
+  sitting = played
+
+  // Signals are still caught here, so a second hangup can't cut the save short.
+  as_cleanup(() => sitting.save())
+  ending
+}
+
+// Takes over the terminal and the signals for as long as the sitting lasts.
 fn run_on_screen(edit sitting: Sitting) -> ui.Ending {
   (ending, received) = terminal.full_screen(time_to_stop, screen => {
-    sockets.receive_signals(rescue.fatal_signals, signals => with Rescue = rescue.Mailbox.new() {
-      (outcome, played) = rescue.around(signals, sitting.file, () => play(copy sitting, screen))
-      sitting = played
-
-      // Signals are still caught here, so a second hangup can't cut the save short.
-      as_cleanup(() => sitting.save())
-      outcome
+    sockets.receive_signals(rescue.fatal_signals, signals => {
+      play_and_save(edit sitting, screen, signals)
     })
   })
 
@@ -145,7 +173,7 @@ pub fn main() -> u8 {
     )
   }
 
-  var sitting = Sitting { game: first_game(options, saved), file }
+  var sitting = Sitting { game: opening_game(options, saved), file }
   ending = run_on_screen(edit sitting) catch e {
     return io.report(1, "crystals: can't use the terminal: {e}")
   }

@@ -24,7 +24,7 @@ test "whenever the signal comes, the latest play is saved while the game is stil
   // The rule is for a sound disk, so only the order of the threads varies.
   simulate(only: [], () => {
     seen = sockets.receive_signals(fatal_signals, signals => {
-      around(signals, in_state_folder(), () => {
+      run_with_rescue(signals, in_state_folder(), () => {
         for game in games {
           Rescue.offer(game)
           stall(1s)
@@ -44,7 +44,7 @@ test "a game with no play doesn't replace a save, even if it's offered" {
   in_state_folder().store(played.contents)
   Signals.after(1s, :usr1)
   sockets.receive_signals(fatal_signals, signals => {
-    around(signals, in_state_folder(), () => {
+    run_with_rescue(signals, in_state_folder(), () => {
       Rescue.offer(idle)
       stall(2s)
     })
@@ -55,7 +55,7 @@ test "a game with no play doesn't replace a save, even if it's offered" {
 
 test "with no signal, it saves nothing" {
   sockets.receive_signals(fatal_signals, signals => {
-    around(signals, in_state_folder(), () => {
+    run_with_rescue(signals, in_state_folder(), () => {
       Rescue.offer(game_after(1))
       stall(1s)
     })
