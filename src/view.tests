@@ -1,6 +1,5 @@
 // A Session runs the view with no terminal.
 import random
-import ./bests { Bests, Score }
 import ./notebook
 import ./puzzle { Puzzle }
 import ./samples { game_on, jumbled_game }
@@ -8,6 +7,7 @@ import ./save
 import ./screens
 import ./search
 import ./slice_id { SliceId }
+import ./window { ScreenColumns, ScreenRows, Window, picture_rows, prose, split_screen }
 
 const right = "\x1b[C"
 
@@ -80,44 +80,6 @@ test "any keys can be pressed on a screen of any size" (columns: u8, rows: u8, c
     session.send_event(events[choice % events.size])
     expect render(edit session, edit game) succeeds
   }
-}
-
-test "the notebook has a sketch after one dark grain, and a name after two" {
-  var game = game_on([(:olivine, 0), (:olivine, 1)])
-  expect play(edit game, "l").contains("You sketch this dark grain")
-  sketch = play(edit game, "n")
-  expect sketch.contains("0 of 9")
-    and sketch.contains("A sketch")
-    and not sketch.contains("olivine")
-  expect play(edit game, "nllx").contains("You recognize olivine!")
-  page = play(edit game, "n")
-  expect page.contains("1 of 9") and page.contains("olivine, safe for 10° on each side of dark")
-  expect page.count("Not yet found") == 8
-}
-
-test "every note fits the page" {
-  mineral = each(optics.Mineral.all)
-  var game = game_on([(mineral, 0), (mineral, 0)])
-  expect play(edit game, "llln").contains(notebook.field_note(mineral))
-}
-
-test "the notebook says how far each mineral is safe" {
-  (mineral, degrees) = each((optics.Mineral.quartz, 15), (:biotite, 10), (:muscovite, 5))
-  var game = game_on([(mineral, 0), (mineral, 0)])
-  page = play(edit game, "llln")
-  expect page.contains("{mineral}, safe for {degrees}° on each side of dark")
-  expect page.count("Not yet found") == 8
-}
-
-test "the mote stays put while the notebook is open" {
-  expect screen_after("nxl\x1b") == screen_after("")
-}
-
-test "the notebook outlasts a restart and the next slice" {
-  var game = game_on([(:garnet, 0), (:garnet, 0)])
-  expect play(edit game, "lllrn").contains("garnet, always safe")
-  expect play(edit game, "n{"l".repeat(77)}\rn").contains("garnet, always safe")
-  expect game.slice_id.number == 2
 }
 
 test "the gauges show the grain underfoot, and the next one in the way that the mote faces" {
@@ -312,12 +274,6 @@ test "the mote blinks" {
   expect frame_of(edit session, edit game, :shaded).runs() == lit
 }
 
-test "the help fits the screen, and three keys close it" {
-  help = screen_after("?")
-  expect help.contains("You're a mote") and help.contains("escape close")
-  expect screen_after("?{each("?", "q", "\x1b")}") == screen_after("")
-}
-
 test "a discovery stays on the screen as the mote walks on, but a refusal doesn't" {
   var game = game_on([(:garnet, 0), (:garnet, 0)])
   expect play(edit game, "lllllll").contains("You recognize garnet!")
@@ -383,10 +339,6 @@ test "the reminder isn't given for a twin's next stripe, a named mineral or anot
   expect not book.has_unnamed_sketch(SliceId(7, 2), twin)
 }
 
-test "the help says that the pieces of a crystal count as one" {
-  expect prose(screen_after("?")).contains("pieces of a crystal count as one")
-}
-
 test "the stage spins by itself only after a crossing, and that costs no turns" {
   var game = game_on([]), session = ui.Session.new((80, 24))
   session.advance(1s)
@@ -434,17 +386,6 @@ fn play_on(size: (Int, Int), edit game: App, keys: Str, look: Look = :shaded) ->
   frame_of(edit session, edit game, look).text()
 }
 
-// Joins up lines that were wrapped, leaving out a page's border, scrollbar and swatches.
-fn prose(screen: Str) -> Text {
-  screen.replace("┃", " ").words().filter(word => word is not "│" | "██████").join(" ")
-}
-
-// Returns the screen down to the picture's lower border, and the rest.
-fn split_screen(screen: Str) -> (Str, Str) {
-  (above, some(below)) = screen.cut_text("╯") else panic("the picture has no lower border")
-  (above, below)
-}
-
 test "at 40 by 24, the gauges, the keys and a hint can be read, and the slice stays put" {
   var game = App.new(SliceId(7, 1))
   first = play_on((40, 24), edit game, "")
@@ -468,20 +409,6 @@ fn follow_best_way(edit game: App) {
   }
 }
 
-const page_down = "\x1b[6~"
-
-// Returns the screens that a player sees by opening a page and scrolling to its end.
-fn scroll_through(size: (Int, Int), take game: App, key: Str, look: Look = :shaded) -> List<Text> {
-  var session = ui.Session.new(size), seen = List<Text>()
-  session.send_keys(key)
-  loop {
-    screen = frame_of(edit session, edit game, look).text()
-    if seen.has(screen) { return seen }
-    seen.push(screen)
-    session.send_keys(page_down)
-  }
-}
-
 test "at 40 by 24, the result and the notebook can be read to their ends" {
   var game = App.new(SliceId(7, 1))
   expect play_on((40, 24), edit game, "tt") succeeds
@@ -491,7 +418,7 @@ test "at 40 by 24, the result and the notebook can be read to their ends" {
   expect screen.contains("Enter for the next slice")
 
   named = optics.Mineral.all.filter(mineral => game.notebook.recognizes(mineral))
-  seen = scroll_through((40, 24), game, "n")
+  seen = Window(game, (40, 24)).scroll_through("n")
   expect not named.is_empty() and not seen.any(page => page.contains("…"))
   for mineral in named {
     expect seen.any(page => prose(page).contains(notebook.field_note(mineral)))
@@ -506,12 +433,6 @@ fn words_below(screen: Str) -> List<Text> {
   })
 }
 
-// Returns the rows of the picture's upper and lower borders.
-fn picture_rows(screen: Str) -> (Int?, Int?) {
-  lines = screen.lines()
-  (lines.find_where(line => line.contains("╭")), lines.find_where(line => line.contains("╰")))
-}
-
 // Returns the rows of the picture, having checked that the screen says all that a wide one does.
 fn expect_all_said(size: (Int, Int), take game: App, look: Look) -> (Int?, Int?) {
   screen = play_on(size, edit game, "", look)
@@ -521,9 +442,6 @@ fn expect_all_said(size: (Int, Int), take game: App, look: Look) -> (Int?, Int?)
   expect screen.contains("° · turns {game.crossing.turns} · par {game.crossing.fewest_turns} ")
   picture_rows(screen)
 }
-
-type ScreenColumns = Int where 40 <= it <= 90
-type ScreenRows = Int where 24 <= it <= 40
 
 test "from 40 by 24 up, the screen says all that a wide one does, and the slice stays put" (
   columns: ScreenColumns,
@@ -547,51 +465,6 @@ test "from 40 by 24 up, the screen says all that a wide one does, and the slice 
 
   follow_best_way(edit game)
   expect expect_all_said((columns, rows), game, look) == place
-}
-
-// Returns the lines inside an open page's border.
-fn page_lines(screen: Str) -> List<Text> {
-  inside = screen.lines()
-    .map(line => line.trim())
-    .filter(line => { line.starts_with("│") and line.ends_with("│") })
-
-  inside.map(line => prose(line))
-}
-
-// Returns each line of a page in order, by opening it and scrolling to its end with j.
-fn read_page(size: (Int, Int), take game: App, key: Str, look: Look = :shaded) -> List<Text> {
-  var session = ui.Session.new(size)
-  session.send_keys(key)
-  var shown = page_lines(frame_of(edit session, edit game, look).text()), lines = shown
-  loop {
-    session.send_keys("j")
-    next = page_lines(frame_of(edit session, edit game, look).text())
-    if next == shown { return lines }
-
-    // The last row has the keys, and stays put.
-    lines.insert(lines.size - 1, next[next.size - 2])
-    shown = next
-  }
-}
-
-test "from 40 by 24 up, a page says all that a wide one does, and scrolling reaches every line" {
-  set_time_limit(120s)
-  (columns, key, look) = (each(40, 41, 57, 79, 80), each("n", "?"), each(Look.all))
-
-  // Every mineral is named but calcite, which is sketched.
-  var game = game_on(optics.Mineral.all.flat_map(mineral => [(mineral, 0), (mineral, 0)]))
-  expect play(edit game, "L".repeat(17)) succeeds
-  expect game.notebook.recognized_count() == 8
-
-  wide = page_lines(scroll_through((80, 60), game, key, look)[0])
-  tall = page_lines(scroll_through((columns, 60), game, key, look)[0])
-  expect prose(tall.join(" ")) == prose(wide.join(" ")) and wide.size >= 18
-
-  // The scrollbar takes a column, so a page that scrolls may wrap at other words.
-  short = read_page((columns, 24), game, key, look)
-  expect prose(short.join(" ")) == prose(wide.join(" "))
-  reached = scroll_through((columns, 24), game, key, look).flat_map(page => page_lines(page))
-  expect short.all(line => reached.has(line) and not line.contains("…"))
 }
 
 fn expect_fill_explained(screens_seen: [Text], is_stencil: Bool) {
@@ -622,7 +495,7 @@ test "on any screen, the opening message and the help explain filling in just if
 
   // A step clears the opening message, which could show beside the help.
   game.step(:up)
-  expect_fill_explained(scroll_through((columns, rows), game, "?", look), is_stencil)
+  expect_fill_explained(Window(game, (columns, rows), look).scroll_through("?"), is_stencil)
 }
 
 // Starts the slice again, presses these keys, and crosses. Returns the words under the picture.
@@ -663,64 +536,6 @@ test "the bests outlast the next slice, whose first crossing has none to beat" {
   expect play(edit game, "L\r").contains("Slice 2")
   expect result_after((80, 24), edit game, "").contains("the fewest possible! Enter")
   expect game.bests.scores.keys() == [SliceId(7, 1), SliceId(7, 2)]
-}
-
-test "the help and the notebook scroll a line at a time by the arrows, j and k" {
-  (key, (down, up)) = (each("?", "n"), each(("j", "k"), ("\x1b[B", "\x1b[A")))
-  var game = game_on(optics.Mineral.all.flat_map(mineral => [(mineral, 0), (mineral, 0)]))
-  _ = play(edit game, "L".repeat(17))
-  (pose, all) = (game.crossing.pose, read_page((40, 24), game, key))
-  _ = play(edit game, key)
-  top = page_lines(play_on((40, 24), edit game, ""))
-  expect page_lines(play_on((40, 24), edit game, down))[0] == top[1]
-  expect page_lines(play_on((40, 24), edit game, "{down}{down}{up}"))[0] == top[1]
-  expect page_lines(play_on((40, 24), edit game, "{up}{down}{up}")) == top
-
-  bottom = page_lines(play_on((40, 24), edit game, down.repeat(40)))
-  expect bottom == all.last_items(top.size) and all.size > top.size
-  expect game.crossing.pose == pose
-}
-
-test "b opens and closes the bests, which say so if there are none" {
-  expect screen_after("b").contains("No bests yet")
-  expect screen_after("bxl{each("b", "q", "\x1b")}") == screen_after("")
-}
-
-test "the help names b, and so do the keys once the mote is across" {
-  var game = game_on([])
-  expect prose(screen_after("?")).contains("b list your best crossings")
-  expect play_on(each((80, 24), (40, 24)), edit game, "L").contains("b bests · r restart")
-}
-
-test "the bests have the present seed first, then rising seeds and slices, and can all be read" {
-  set_time_limit(120s)
-  var kept = Bests.new()
-  for (seed, number) in [(10, 2), (7, 10), (Int.min_value(), 4_000_000_000), (9, 1), (7, 2)] {
-    kept.record(SliceId(seed, number), Score { par: 14, turns: 15, hints: 1 })
-  }
-
-  for number in reverse 1..=12 {
-    kept.record(SliceId(11, number), Score { par: 8, turns: 8, hints: 0 })
-  }
-
-  game = App.new(SliceId(7, 1), bests: kept)
-  expected = [
-    "Seed 7, slice 2: Granite par 14 · 15 turns, 1 hint",
-    "Seed 7, slice 10: Mica schist par 14 · 15 turns, 1 hint",
-    "Seed -9223372036854775808, slice 4000000000: Mica schist par 14 · 15 turns, 1 hint",
-    "Seed 9, slice 1: Garnet gneiss par 14 · 15 turns, 1 hint",
-    "Seed 10, slice 2: Granite par 14 · 15 turns, 1 hint",
-    "Seed 11, slice 1: Garnet gneiss par 8 · 8 turns, 0 hints",
-  ].join(" ")
-  for size in [(40, 24), (80, 24), (80, 60)] {
-    words = prose(read_page(size, game, "b").join(" "))
-    expect words.starts_with(expected) and words.count("Seed") == 17
-    expect words.ends_with("Seed 11, slice 12: Skarn marble par 8 · 8 turns, 0 hints escape close")
-  }
-
-  expect scroll_through((40, 24), game, "b\x1b[B\x1b[B\x1b[B\x1b[A")[0]
-    .lines()[1]
-    .contains("slice 10")
 }
 
 test "a game that's carried on says welcome back, and explains filling in just if there is any" {
@@ -904,20 +719,6 @@ test "u goes back to just where each turn was made, and leaves a way that can't 
   }
 }
 
-test "the help names u, and so do the keys under the slice, with all the others" {
-  size = each((80, 24), (40, 24))
-  var game = App.new(SliceId(7, 1))
-  below = split_screen(play_on(size, edit game, "")).1
-  expect below.contains("arrows go · z x turn · u undo · t hint")
-  expect below.contains("n notes · r restart · ? help · q quit")
-  help = prose(read_page(size, game, "?").join(" "))
-  expect help.contains("u take back your last turn, and any steps since")
-}
-
-test "at 80 by 24, the help needs no scrolling, however many colors there are" {
-  expect scroll_through((80, 24), game_on([]), "?", each(Look.all)).size == 1
-}
-
 test "U, T, N, B, R and Q work with Shift or Caps Lock" {
   var game = game_on([(:olivine, 3)])
   expect_after(edit game, "XXU", "5° · turns 1", taken_back)
@@ -931,13 +732,6 @@ test "U, T, N, B, R and Q work with Shift or Caps Lock" {
   session.send_keys("Q")
   _ = render(edit session, edit game)
   expect session.has_quit()
-}
-
-test "J and K scroll a page, and the mote stays put" {
-  var game = game_on([(:olivine, 3)])
-  top = page_lines(play_on((40, 24), edit game, "?"))
-  expect page_lines(play_on((40, 24), edit game, "JJK"))[0] == top[1]
-  expect game.crossing.pose == slice.start
 }
 
 // Returns the screen, the game and whether it has quit.
