@@ -1,4 +1,7 @@
-import ./samples { bands }
+import ./samples { bands, jumbled_game }
+import ./search
+import ./slice { Pose }
+import ./whims { Whim, act, best_way, follow_best_way }
 
 test "the next slice comes from the game's own seed, and a restart stays on it" {
   set_time_limit(120s)
@@ -68,7 +71,7 @@ fn start_of(slice_id: SliceId) -> Place {
 test "a game that was across carries on at the next slice, and after the highest at the first" {
   set_time_limit(120s)
   (number, next) = each((6, 7), (4_000_000_000, 1))
-  pose = slice.Pose { spot: slice.Spot { x: 77, y: 3 }, angle: 9 }
+  pose = Pose { spot: slice.Spot { x: 77, y: 3 }, angle: 9 }
   game = App.resumed(saved_at(Place { slice_id: SliceId(7, number), pose, turns: 50, hints: 2 }))
   expect game.to_save() == saved_at(start_of(SliceId(7, next))) and game.notice == :welcome_back
 }
@@ -76,7 +79,64 @@ test "a game that was across carries on at the next slice, and after the highest
 test "a place that's bright, or would beat par, starts its slice afresh and keeps the rest" {
   set_time_limit(120s)
   (x, angle, turns) = each((2, 0, 5), (76, 0, 13))
-  pose = slice.Pose { spot: slice.Spot { x, y: 18 }, angle }
+  pose = Pose { spot: slice.Spot { x, y: 18 }, angle }
   game = App.resumed(saved_at(Place { slice_id: SliceId(6, 2), pose, turns, hints: 2 }))
   expect game.to_save() == saved_at(start_of(SliceId(6, 2))) and game.notice == :welcome_back
+}
+
+// Each sitting makes its slice again, which is too slow for generated inputs.
+test "leaving and carrying on changes nothing, but for the trail" {
+  set_time_limit(120s)
+  var whole = App.new(SliceId(7, 1)), rng = random.new(each(1, 2))
+  follow_best_way(edit whole)
+  whole.restart()
+  var parted = copy whole
+  for _ in 0..4 {
+    parted = App.resumed(parted.to_save())
+    expect parted.hint is none
+    for _ in 0..8 {
+      (direction, spin) = (Direction.all[rng.below(4)], Spin.all[rng.below(2)])
+      whims: [Whim; 5] = [:ask, :walk_to_turn, :step(direction), :dash(direction), :turn(spin)]
+      whim = whims[rng.below(whims.size)]
+      act(edit whole, whim)
+      act(edit parted, whim)
+      expect parted.to_save() == whole.to_save()
+    }
+  }
+
+  // Either no turn is taken back, or those of every sitting and then one too many.
+  expect whole.crossing.turns > 0
+  for _ in 0..each(0, whole.crossing.turns + 1) {
+    whole.take_back()
+    parted.take_back()
+    expect parted.to_save() == whole.to_save() and parted.notice == whole.notice
+  }
+
+  follow_best_way(edit whole)
+  follow_best_way(edit parted)
+  expect parted.to_save() == whole.to_save()
+  expect parted.score() == whole.score() and parted.earlier_best == whole.earlier_best
+}
+
+test "u goes back to just where each turn was made, and leaves a way that can't beat par" (
+  seed: u8,
+  whims: [Whim; 24],
+) {
+  set_time_limit(120s)
+
+  // The model notes the pose and the count of turns before each turn.
+  var game = jumbled_game(seed), noted = List<(Pose, Size)>()
+  for whim in copy whims[..] + List.filled(whims.size, Whim.take_back) {
+    before = (game.crossing.pose, game.crossing.turns)
+    was_across = game.crossing.is_across()
+    act(edit game, whim)
+    if game.crossing.turns > before.1 { noted.push(before) }
+    if whim != :take_back { continue }
+
+    expected = if was_across { before } else { noted.pop() else before }
+    expect (game.crossing.pose, game.crossing.turns) == expected
+    if expected != before {
+      expect game.crossing.turns + search.turn_count(best_way(game)) >= game.crossing.fewest_turns
+    }
+  }
 }

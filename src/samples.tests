@@ -37,9 +37,11 @@ pub fn jumbled_game(seed: Int) -> App {
   App.with_puzzle(SliceId(7, 1), first)
 }
 
-pub fn game_on(kinds: [(Mineral, Phase)]) -> App {
-  App.with_puzzle(SliceId(7, 1), Puzzle.of(bands(kinds)) else panic("the bands can be crossed"))
+pub fn game_on_ground(take ground: Slice, slice_id: SliceId = SliceId(7, 1)) -> App {
+  App.with_puzzle(slice_id, Puzzle.of(ground) else panic("the ground can be crossed"))
 }
+
+pub fn game_on(kinds: [(Mineral, Phase)]) -> App { game_on_ground(bands(kinds)) }
 
 pub table key_for(move: slice.Move) -> Str {
   :step(:left)             => "h"

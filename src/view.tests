@@ -1,12 +1,11 @@
 // A Session runs the view with no terminal.
-import random
 import ./notebook
 import ./puzzle { Puzzle }
 import ./samples { game_on, jumbled_game }
 import ./save
 import ./screens
-import ./search
 import ./slice_id { SliceId }
+import ./whims { Whim, act, best_way, follow_best_way }
 import ./window { ScreenColumns, ScreenRows, Window, picture_rows, prose, split_screen }
 
 const right = "\x1b[C"
@@ -98,119 +97,6 @@ test "both gauges follow the stage" {
   screen = play(edit game, "lllxx")
   expect screen.contains("Underfoot  olivine      z ← ▆▆▆▆▆▆▆▆▆▆▂▂▂▂__▂▂[▂▂]▆▆▆▆▆▆▆▆▆▆▆▆▆▆▆▆▆▆ → x")
   expect screen.contains("Next right olivine      z ← ▆▆▆▆▆▆▆▆▆▆▆▆▆▆▆▆▆▆[▂▂]▂▂__▂▂▂▂▆▆▆▆▆▆▆▆▆▆ → x")
-}
-
-test "a hint names the key that turns the right way" {
-  expect screen_after("t").contains("From here, press x 1 time.")
-}
-
-test "a hint outlasts any step and a refused turn, and moves nothing" {
-  var game = game_on([(:olivine, 2), (:olivine, 5)])
-  expect play(edit game, "l") succeeds
-  before = game.crossing
-  expect play(edit game, "t") succeeds
-  leg = game.hint
-  expect leg is not none and game.crossing.pose == before.pose and game.crossing.turns == 0
-  expect play(edit game, "jkhlz").contains("won't turn further") and game.hint == leg
-}
-
-test "a hint stays until the stage turns, and is counted" {
-  var game = game_on([(:olivine, 0), (:olivine, 14)])
-  expect play(edit game, "t").contains("Follow the trail, and at its end press z 2 times.")
-  screen = play(edit game, "ll")
-  expect screen.contains("You've sketched") and screen.contains("From here, press z 2 times.")
-  expect play(edit game, "t").contains("From here, press z 2 times.")
-  expect not play(edit game, "z").contains("press z") and game.hint is none
-  expect play(edit game, "zt").contains("Follow the trail all the way across.")
-  expect play(edit game, "{"l".repeat(75)}t").contains("the fewest possible, with 3 hints!")
-  expect play(edit game, "r").contains("turns 0") and game.hint is none and game.hints_taken == 0
-}
-
-test "a hint stops saying to turn here once the mote has walked off" {
-  var game = game_on([(:olivine, 0), (:garnet, 0), (:olivine, 8)])
-  expect play(edit game, "llllt").contains("From here, press x 6 times.")
-  expect play(edit game, "hhh").contains("Follow the trail, and at its end press x 6 times.")
-  expect game.hint?.trail == [slice.Spot { x: 4, y: 18 }]
-  expect play(edit game, "lll").contains("From here, press x 6 times.")
-}
-
-test "a hint says which way to step when the mote's character hides the end of its trail" {
-  // The mote starts in the upper half of a character. The only place to turn is the lower half.
-  var ground = samples.bands([(:olivine, 0), (:olivine, 8)])
-  for x in [1, 2] {
-    ground.lay(slice.Spot { x, y: 19 }, optics.Grain { id: 2, mineral: :garnet, extinction: 0 })
-  }
-
-  var game = App.with_puzzle(SliceId(7, 1), Puzzle.of(ground) else panic("the garnet leads across"))
-  var session = ui.Session.new((80, 24))
-  session.send_keys("llt")
-  screen = frame_of(edit session, edit game, :stencil).text()
-  expect screen.contains("Step down, and then press x 6 times.")
-  expect play(edit game, "j").contains("From here, press x 6 times.")
-}
-
-// What a player may do next. Random steps alone would seldom reach a place to turn.
-type Whim = ask | walk_to_turn | step(Direction) | dash(Direction) | turn(slice.Spin) | take_back
-
-fn best_way(game: App) -> List<slice.Move> {
-  search.way_across(game.crossing.ground, game.crossing.pose) else panic("there's a way on")
-}
-
-fn act(edit game: App, whim: Whim) {
-  match whim {
-    :ask => game.take_hint()
-    :step(direction) => game.step(direction)
-    :dash(direction) => game.dash(direction)
-    :turn(spin) => game.turn(spin)
-    :take_back => game.take_back()
-    :walk_to_turn => for move in best_way(game) {
-      :step(direction) = move else return
-      game.step(direction)
-    }
-  }
-}
-
-// Returns the keys that a screen tells the player to press now, if it does.
-fn keys_advised(screen: Str) -> Text? {
-  (lead, rest) = (try screen.lines().last()).cut_text("press ")
-  step = match lead.trim() {
-    "From here," => ""
-    "Step left, and then" => "h"
-    "Step down, and then" => "j"
-    "Step up, and then" => "k"
-    "Step right, and then" => "l"
-    else => return none
-  }
-
-  [key, count, ..] = (try rest).words().list() else panic("it names no key")
-  step + key.repeat(count.to_int() else panic("it gives no count"))
-}
-
-// Each turn has to be allowed, and to leave one fewer to make.
-fn expect_good_advice(take game: App, keys: Str) {
-  (made, needed) = (game.crossing.turns, search.turn_count(best_way(game)))
-  advised = keys.count("x") + keys.count("z")
-  _ = play(edit game, keys)
-  expect game.crossing.turns == made + advised
-  expect search.turn_count(best_way(game)) == needed - advised
-}
-
-test "wherever the mote has wandered, a hint shows where to turn or says how, and wastes no turn" (
-  seed: u8,
-  whims: [Whim; 8],
-) {
-  set_time_limit(120s)
-  var game = jumbled_game(seed)
-  for whim in [Whim.walk_to_turn, :ask] + copy whims[..] {
-    act(edit game, whim)
-    var session = ui.Session.new((80, 24))
-    frame = frame_of(edit session, edit game, :stencil)
-    if keys_advised(frame.text()) is some(keys) {
-      expect_good_advice(game, keys)
-    } else if game.hint is some(leg) and leg.turns is not none and not game.crossing.is_across() {
-      expect screens.glyph_at(frame, screens.truth_of(game), leg.end()) == '*'
-    }
-  }
 }
 
 // A label that has no room ends in an ellipsis, which the game's own words never have.
@@ -400,15 +286,6 @@ test "at 40 by 24, the gauges, the keys and a hint can be read, and the slice st
   expect split_screen(hinted).0 == split_screen(first).0
 }
 
-fn follow_best_way(edit game: App) {
-  for move in best_way(game) {
-    match move {
-      :step(direction) => game.step(direction)
-      :turn(spin) => game.turn(spin)
-    }
-  }
-}
-
 test "at 40 by 24, the result and the notebook can be read to their ends" {
   var game = App.new(SliceId(7, 1))
   expect play_on((40, 24), edit game, "tt") succeeds
@@ -549,39 +426,6 @@ test "a game that's carried on says welcome back, and explains filling in just i
   }
 }
 
-// Each sitting makes its slice again, which is too slow for generated inputs.
-test "leaving and carrying on changes nothing, but for the trail" {
-  set_time_limit(120s)
-  var whole = App.new(SliceId(7, 1)), rng = random.new(each(1, 2))
-  follow_best_way(edit whole)
-  whole.restart()
-  var parted = copy whole
-  for _ in 0..4 {
-    parted = App.resumed(parted.to_save())
-    expect parted.hint is none
-    for _ in 0..8 {
-      (direction, spin) = (Direction.all[rng.below(4)], slice.Spin.all[rng.below(2)])
-      whims: [Whim; 5] = [:ask, :walk_to_turn, :step(direction), :dash(direction), :turn(spin)]
-      whim = whims[rng.below(whims.size)]
-      act(edit whole, whim)
-      act(edit parted, whim)
-      expect parted.to_save() == whole.to_save()
-    }
-  }
-
-  // Either no turn is taken back, or those of every sitting and then one too many.
-  expect whole.crossing.turns > 0
-  for _ in 0..each(0, whole.crossing.turns + 1) {
-    whole.take_back()
-    parted.take_back()
-    expect parted.to_save() == whole.to_save() and parted.notice == whole.notice
-  }
-
-  follow_best_way(edit whole)
-  follow_best_way(edit parted)
-  expect parted.to_save() == whole.to_save() and result_lines(parted) == result_lines(whole)
-}
-
 fn unsaved_screen(size: (Int, Int), take game: App, keys: Str) -> Text {
   var session = ui.Session.new(size)
   session.send_keys(keys)
@@ -694,29 +538,6 @@ test "u keeps the notebook, and its message lasts until the next move" {
 
 test "u does nothing while a page is open" {
   expect screen_after("x{each("n", "b", "?")}u\x1b") == screen_after("x")
-}
-
-test "u goes back to just where each turn was made, and leaves a way that can't beat par" (
-  seed: u8,
-  whims: [Whim; 24],
-) {
-  set_time_limit(120s)
-
-  // The model notes the pose and the count of turns before each turn.
-  var game = jumbled_game(seed), noted = List<(Pose, Size)>()
-  for whim in copy whims[..] + List.filled(whims.size, Whim.take_back) {
-    before = (game.crossing.pose, game.crossing.turns)
-    was_across = game.crossing.is_across()
-    act(edit game, whim)
-    if game.crossing.turns > before.1 { noted.push(before) }
-    if whim != :take_back { continue }
-
-    expected = if was_across { before } else { noted.pop() else before }
-    expect (game.crossing.pose, game.crossing.turns) == expected
-    if expected != before {
-      expect game.crossing.turns + search.turn_count(best_way(game)) >= game.crossing.fewest_turns
-    }
-  }
 }
 
 test "U, T, N, B, R and Q work with Shift or Caps Lock" {
