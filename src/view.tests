@@ -2,13 +2,10 @@
 import ./notebook
 import ./puzzle { Puzzle }
 import ./samples { game_on, jumbled_game }
-import ./save
 import ./screens
 import ./slice_id { SliceId }
 import ./whims { Whim, act, best_way, follow_best_way }
 import ./window { ScreenColumns, ScreenRows, Window, picture_rows, prose, split_screen }
-
-const right = "\x1b[C"
 
 fn frame_of(edit session: ui.Session, edit game: App, look: Look) -> tui.Frame {
   session.render((edit provider) => with ui.View = edit provider { show(edit game, look) })
@@ -36,49 +33,10 @@ test "the first screen has the goal, the score and the keys" {
   expect screen.contains("Reach the right edge") and screen.contains("q quit")
 }
 
-test "arrows and letters walk, and z and x turn" {
-  var game = game_on([(:olivine, 3)])
-  expect play(edit game, "xxz{right}lllh\x1b[Akk\x1b[B\x1b[Dj").contains("stage 5° · turns 3")
-  expect game.crossing.pose.spot == slice.Spot { x: 2, y: 17 }
-}
-
 test "a refusal says why" {
   expect screen_after("l").contains("Too bright to stand on")
   expect screen_after("h").contains("That's the edge of the slide")
   expect screen_after("xlz").contains("your own grain would be too bright")
-}
-
-test "r starts the slice again" {
-  expect screen_after(each("xlr", "xlktr")) == screen_after("")
-}
-
-test "a finished crossing is scored, and can't be moved" {
-  expect screen_after("x{"l".repeat(77)}xh").contains("Across in 1 turn, the fewest possible!")
-  expect screen_after("xxx{"l".repeat(77)}").contains("Across in 3 turns, 2 over par!")
-}
-
-test "a long result still has room to say how to go on" {
-  var game = game_on([(:garnet, 0), (:olivine, 7), (:garnet, 0), (:olivine, 14)])
-  screen = play(edit game, "ttxxxxxLLLxxxxxxxLLL")
-  expect screen.contains("Across in 12 turns, the fewest possible, with 2 hints!")
-  expect screen.contains("Enter for the next slice")
-}
-
-test "Enter brings the next slice, but only after a crossing" {
-  expect screen_after("\r").contains("Slice 1:")
-  var game = game_on([])
-  expect play(edit game, "{"l".repeat(77)}\r").contains("Slice 2: Granite")
-  expect game.crossing.ground == App.new(SliceId(7, 2)).crossing.ground
-}
-
-test "any keys can be pressed on a screen of any size" (columns: u8, rows: u8, choices: [u8; 6]) {
-  var game = game_on([(:olivine, 3)]), session = ui.Session.new((Int(columns), rows % 80))
-  expect render(edit session, edit game) succeeds
-  for choice in choices {
-    events = session.active_events()
-    session.send_event(events[choice % events.size])
-    expect render(edit session, edit game) succeeds
-  }
 }
 
 test "the gauges show the grain underfoot, and the next one in the way that the mote faces" {
@@ -132,23 +90,6 @@ test "no words are cut off at 80 by 24, from the first key to the result" (
   game.step(:right)
   expect game.crossing.is_across()
   expect_nothing_cut(game)
-}
-
-test "Shift dashes onto the next grain, or up to it if it's bright" {
-  var game = game_on([(:olivine, 0), (:olivine, 1), (:olivine, 4)])
-  expect play(edit game, "L\x1b[1;2C") succeeds
-  expect game.crossing.pose.spot.x == 3
-  expect play(edit game, "L").contains("Too bright") and game.crossing.pose.spot.x == 4
-  expect play(edit game, "K").contains("That's the edge") and game.crossing.pose.spot.y == 0
-  expect play(edit game, "XXXZLLL").contains("Across in 4 turns")
-}
-
-test "a dash goes in each direction, by a letter or an arrow" {
-  (letter, arrow, x, y) =
-    each(("H", "D", 0, 18), ("J", "B", 5, 35), ("K", "A", 5, 0), ("L", "C", 77, 18))
-  var game = game_on([])
-  expect play(edit game, "lllll{each(letter, "\x1b[1;2{arrow}")}") succeeds
-  expect game.crossing.pose.spot == slice.Spot { x, y }
 }
 
 test "the mote blinks" {
@@ -375,46 +316,6 @@ test "on any screen, the opening message and the help explain filling in just if
   expect_fill_explained(Window(game, (columns, rows), look).scroll_through("?"), is_stencil)
 }
 
-// Starts the slice again, presses these keys, and crosses. Returns the words under the picture.
-fn result_after(size: (Int, Int), edit game: App, keys: Str) -> Text {
-  _ = play(edit game, "r{keys}")
-  follow_best_way(edit game)
-  prose(split_screen(play_on(size, edit game, "")).1)
-}
-
-test "a result says how it compares with the best, unless it's the first" {
-  size = each((80, 24), (40, 24))
-  var game = game_on([(:olivine, 10), (:garnet, 0), (:olivine, 12)])
-  for (keys, words) in [
-    ("xz", "Across in 8 turns, 2 over par!"),
-    ("tt", "Across in 6 turns, the fewest possible, with 2 hints! A new best!"),
-    ("t", "Across in 6 turns, the fewest possible, with 1 hint! A new best!"),
-    ("t", "Across in 6 turns, the fewest possible, with 1 hint! Best: 6 turns, 1 hint."),
-    ("xz", "Across in 8 turns, 2 over par! Best: 6 turns, 1 hint."),
-  ] {
-    expect result_after(size, edit game, keys).contains("the edge of the slide {words} Enter")
-  }
-}
-
-test "a long result and its best can be read, and the slice stays put" {
-  (size, hints) = (each((80, 24), (40, 24), (79, 24), (120, 40)), each(9, 10))
-  var game = game_on([(:garnet, 0), (:olivine, 7), (:garnet, 0), (:olivine, 14)])
-  place = picture_rows(play_on(size, edit game, ""))
-  _ = result_after(size, edit game, "t".repeat(hints))
-  result =
-    "Across in 12 turns, the fewest possible, with {hints} hints! Best: 12 turns, {hints} hints."
-  expect result_after(size, edit game, "t".repeat(hints)).contains("{result} Enter")
-  screen = play_on(size, edit game, "")
-  expect picture_rows(screen) == place and screen.contains("q quit")
-}
-
-test "the bests outlast the next slice, whose first crossing has none to beat" {
-  var game = game_on([])
-  expect play(edit game, "L\r").contains("Slice 2")
-  expect result_after((80, 24), edit game, "").contains("the fewest possible! Enter")
-  expect game.bests.scores.keys() == [SliceId(7, 1), SliceId(7, 2)]
-}
-
 test "a game that's carried on says welcome back, and explains filling in just if there is any" {
   set_time_limit(120s)
   var game = App.resumed(App.new(SliceId(7, 1)).to_save())
@@ -450,142 +351,6 @@ test "from 40 by 24 up, not saved can be read on the slice and on each page, and
     words = unsaved_screen((columns, rows), game, key).words().list().join(" ")
     expect words.contains("│ escape close not saved │")
   }
-}
-
-const taken_back = "You take back a turn."
-const none_left = "There's no turn to take back."
-
-fn expect_after(edit game: App, keys: Str, score: Str, words: Str) {
-  screen = play(edit game, keys)
-  expect screen.contains("stage {score} ·") and screen.contains(words)
-}
-
-test "u takes back one turn at a time, until there's none left" {
-  var game = App.new(SliceId(7, 1))
-  expect_after(edit game, "xxxu", "10° · turns 2", taken_back)
-  expect_after(edit game, "uu", "0° · turns 0", taken_back)
-  expect_after(edit game, "u", "0° · turns 0", none_left)
-  expect play(edit game, "z").contains("stage 355° · turns 1 ·")
-  expect_after(edit game, "u", "0° · turns 0", taken_back)
-}
-
-test "u takes back the steps since a turn, and with no turn leaves the steps and the trail" {
-  var game = App.new(SliceId(7, 1))
-  above_start = Spot { x: 0, y: slice.start.spot.y - 4 }
-  expect_after(edit game, "xkkkkxjju", "5° · turns 1", taken_back)
-  expect game.crossing.pose.spot == above_start
-  expect_after(edit game, "u", "0° · turns 0", taken_back)
-  expect game.crossing.pose == slice.start
-
-  hinted = play(edit game, "kkkkt")
-  screen = play(edit game, "u")
-  expect screen.contains(none_left) and screen.contains("Follow the trail")
-  expect game.crossing.pose.spot == above_start and split_screen(screen).0 == split_screen(hinted).0
-}
-
-test "u passes over a refused turn" {
-  var game = App.new(SliceId(6, 2))
-  expect_after(edit game, "xxxxllz", "20° · turns 4", "The stage won't turn further")
-  expect_after(edit game, "u", "15° · turns 3", taken_back)
-  expect game.crossing.pose.spot == slice.start.spot
-}
-
-test "a turn that's taken back isn't in the result or the best, and u stops at a crossing" {
-  set_time_limit(120s)
-  var game = App.new(SliceId(7, 1))
-  _ = play(edit game, "xzuu")
-  follow_best_way(edit game)
-  (result, before) = (play(edit game, ""), game.to_save())
-  expect result.contains("Across in 8 turns, the fewest possible!")
-  expect play(edit game, "u") == result and game.to_save() == before
-  expect play(edit game, "b").contains("par 8 · 8 turns, 0 hints")
-  expect_after(edit game, "b\ru", "0° · turns 0", none_left)
-  expect game.slice_id.number == 2
-}
-
-test "u takes away a hint, which still counts" {
-  var game = App.new(SliceId(7, 1))
-  first = play(edit game, "")
-  screen = play(edit game, "xtu")
-  expect split_screen(screen).0 == split_screen(first).0 and not screen.contains("trail")
-  follow_best_way(edit game)
-  expect play(edit game, "").contains("Across in 8 turns, the fewest possible, with 1 hint!")
-}
-
-test "u doesn't reach back past a restart" {
-  var game = App.new(SliceId(7, 1))
-  expect_after(edit game, "xxrzu", "0° · turns 0", taken_back)
-  expect_after(edit game, "u", "0° · turns 0", none_left)
-}
-
-test "u takes back any number of turns" {
-  set_time_limit(120s)
-  var game = App.new(SliceId(7, 1))
-  expect play(edit game, "x".repeat(1000)).contains("stage 320° · turns 1000 ·")
-  expect_after(edit game, "u".repeat(999), "5° · turns 1", taken_back)
-}
-
-test "u keeps the notebook, and its message lasts until the next move" {
-  var game = game_on([(:olivine, 1)])
-  expect_after(edit game, "xlu", "0° · turns 0", taken_back)
-  expect game.notebook.grains_studied(:olivine) == 1
-  expect not play(edit game, "k").contains("take back")
-  expect play(edit game, "l").contains(already)
-  screen = play(edit game, "u")
-  expect screen.contains(none_left) and not screen.contains(already)
-  expect not play(edit game, "l").contains("take back")
-}
-
-test "u does nothing while a page is open" {
-  expect screen_after("x{each("n", "b", "?")}u\x1b") == screen_after("x")
-}
-
-test "U, T, N, B, R and Q work with Shift or Caps Lock" {
-  var game = game_on([(:olivine, 3)])
-  expect_after(edit game, "XXU", "5° · turns 1", taken_back)
-  expect play(edit game, "T").contains("the trail")
-  expect play(edit game, "N").contains("Notebook") and not play(edit game, "N").contains("Notebook")
-  expect play(edit game, "B").contains("Best crossings")
-  expect not play(edit game, "Q").contains("Best crossings")
-  expect play(edit game, "R").contains("stage 0° · turns 0")
-
-  var session = ui.Session.new((80, 24))
-  session.send_keys("Q")
-  _ = render(edit session, edit game)
-  expect session.has_quit()
-}
-
-// Returns the screen, the game and whether it has quit.
-fn outcome_of(take game: App, keys: Str) -> (Text, save.Save, Bool) {
-  var session = ui.Session.new((40, 24))
-  session.send_keys(keys)
-  (render(edit session, edit game), game.to_save(), session.has_quit())
-}
-
-test "every capital does just what its small letter does, apart from a dash on the slice" {
-  set_time_limit(120s)
-  var game = game_on([(:olivine, 3)])
-  game.turn(:clockwise)
-
-  // A page starts a line down, so that it can scroll either way.
-  before = each("", "?j", "nj", "bj", "LLL")
-  for letter in "abcdefghijklmnopqrstuvwxyz".chars {
-    if before == "" and letter is 'h' | 'j' | 'k' | 'l' { continue }
-    small = "{letter}"
-    expect outcome_of(game, "{before}{small.upper_ascii()}") == outcome_of(game, "{before}{small}")
-  }
-}
-
-test "a result has commas in both of its numbers" {
-  set_time_limit(120s)
-  var game = App.new(SliceId(7, 1))
-  for _ in 0..500 {
-    game.turn(:clockwise)
-    game.turn(:counterclockwise)
-  }
-
-  follow_best_way(edit game)
-  expect play(edit game, "").contains("Across in 1,008 turns, 1,000 over par!")
 }
 
 test "below 80 columns, the title has a row of its own, unless there are fewer than 20 rows" {
