@@ -57,41 +57,6 @@ test "both gauges follow the stage" {
   expect screen.contains("Next right olivine      z ← ▆▆▆▆▆▆▆▆▆▆▆▆▆▆▆▆▆▆[▂▂]▂▂__▂▂▂▂▆▆▆▆▆▆▆▆▆▆ → x")
 }
 
-// A label that has no room ends in an ellipsis, which the game's own words never have.
-fn expect_nothing_cut(take game: App) {
-  for keys in ["", "n", "n?"] { expect not play(edit game, keys).contains("…") }
-}
-
-test "no words are cut off at 80 by 24, from the first key to the result" (
-  mineral: optics.Mineral,
-  whims: [Whim; 4],
-  full_turns: u8,
-  hints: u8,
-) {
-  set_time_limit(120s)
-  var game = game_on([(mineral, 0), (mineral, 0), (:garnet, 0), (:calcite, 9), (:calcite, 11)])
-  for _ in 0..Int(full_turns) * optics.full_turn { game.turn(:clockwise) }
-  for whim in whims {
-    act(edit game, whim)
-    expect_nothing_cut(game)
-  }
-
-  // A hint is quickest to find from beside the far edge.
-  way = best_way(game)
-  for move in way.first_items(max(way.size - 1, 0)) {
-    match move {
-      :step(direction) => game.step(direction)
-      :turn(spin) => game.turn(spin)
-    }
-  }
-
-  for _ in 0..hints { game.take_hint() }
-  expect_nothing_cut(game)
-  game.step(:right)
-  expect game.crossing.is_across()
-  expect_nothing_cut(game)
-}
-
 test "the mote blinks" {
   var game = game_on([]), session = ui.Session.new((80, 24))
   lit = frame_of(edit session, edit game, :shaded).runs()
@@ -176,12 +141,6 @@ test "the stage spins by itself only after a crossing, and that costs no turns" 
   expect render(edit session, edit game).contains("stage 30° · turns 0")
 }
 
-test "a narrow screen has the score, and no scrap of the title" {
-  var game = game_on([]), session = ui.Session.new((44, 14))
-  screen = render(edit session, edit game)
-  expect screen.contains("stage 0° · turns 0 · par 0") and not screen.contains("Slice")
-}
-
 test "the picture follows the mote, the stage, a hint and the size of the screen" {
   var game = App.new(SliceId(7, 1)), session = ui.Session.new((80, 24))
   sizes = [((80, 24), 1), ((101, 31), 1), ((158, 41), 1), ((158, 42), 2), ((33, 12), 1)]
@@ -211,78 +170,6 @@ fn play_on(size: (Int, Int), edit game: App, keys: Str, look: Look = :shaded) ->
   var session = ui.Session.new(size)
   session.send_keys(keys)
   frame_of(edit session, edit game, look).text()
-}
-
-test "at 40 by 24, the gauges, the keys and a hint can be read, and the slice stays put" {
-  var game = App.new(SliceId(7, 1))
-  first = play_on((40, 24), edit game, "")
-  expect prose(first).contains("Underfoot glass z ← _________[_]_________ → x")
-  expect prose(first).contains("Next right unknown z ← ·········[▂]········· → x")
-  expect first.contains("Slice 1: Garnet gneiss")
-    and first.contains("? help")
-    and first.contains("q quit")
-
-  hinted = play_on((40, 24), edit game, "t")
-  expect prose(hinted).contains("Follow the trail, and at its end press x 2 times.")
-  expect split_screen(hinted).0 == split_screen(first).0
-}
-
-test "at 40 by 24, the result and the notebook can be read to their ends" {
-  var game = App.new(SliceId(7, 1))
-  expect play_on((40, 24), edit game, "tt") succeeds
-  follow_best_way(edit game)
-  screen = prose(play_on((40, 24), edit game, ""))
-  expect screen.contains("Across in 8 turns, the fewest possible, with 2 hints!")
-  expect screen.contains("Enter for the next slice")
-
-  named = optics.Mineral.all.filter(mineral => game.notebook.recognizes(mineral))
-  seen = Window(game, (40, 24)).scroll_through("n")
-  expect not named.is_empty() and not seen.any(page => page.contains("…"))
-  for mineral in named {
-    expect seen.any(page => prose(page).contains(notebook.field_note(mineral)))
-  }
-}
-
-// Returns the words under the picture. A gauge counts as one, with two characters to a notch.
-fn words_below(screen: Str) -> List<Text> {
-  split_screen(screen).1.words().filter(word => word != "·").map(word => {
-    if word.char_count() != 21 { return "{word}" }
-    word.char_list().map(mark => if mark is '[' | ']' { "{mark}" } else { "{mark}{mark}" }).join("")
-  })
-}
-
-// Returns the rows of the picture, having checked that the screen says all that a wide one does.
-fn expect_all_said(size: (Int, Int), take game: App, look: Look) -> (Int?, Int?) {
-  screen = play_on(size, edit game, "", look)
-  expect words_below(screen) == words_below(play_on((80, 24), edit game, "", look))
-  expect not screen.contains("…")
-  expect screen.contains("Slice {game.slice_id.number}: {game.slice_id.rock().title}")
-  expect screen.contains("° · turns {game.crossing.turns} · par {game.crossing.fewest_turns} ")
-  picture_rows(screen)
-}
-
-test "from 40 by 24 up, the screen says all that a wide one does, and the slice stays put" (
-  columns: ScreenColumns,
-  rows: ScreenRows,
-  look: Look,
-  slice_number: slice_id.SliceNumber,
-  mineral: optics.Mineral,
-  whims: [Whim; 6],
-  full_turns: u8,
-) {
-  set_time_limit(120s)
-  ground = samples.bands([(mineral, 0), (mineral, 0), (:garnet, 0), (:calcite, 9), (:calcite, 11)])
-  var game =
-    App.with_puzzle(SliceId(7, slice_number), Puzzle.of(ground) else panic("it can be crossed"))
-  place = expect_all_said((columns, rows), game, look)
-  for _ in 0..Int(full_turns) * optics.full_turn { game.turn(:clockwise) }
-  for whim in copy whims[..] + [Whim.ask] {
-    act(edit game, whim)
-    expect expect_all_said((columns, rows), game, look) == place
-  }
-
-  follow_best_way(edit game)
-  expect expect_all_said((columns, rows), game, look) == place
 }
 
 fn expect_fill_explained(screens_seen: [Text], is_stencil: Bool) {
@@ -320,7 +207,7 @@ test "a game that's carried on says welcome back, and explains filling in just i
   set_time_limit(120s)
   var game = App.resumed(App.new(SliceId(7, 1)).to_save())
   for look in Look.all {
-    _ = expect_all_said((40, 24), game, look)
+    _ = layout.expect_all_said((40, 24), game, look)
     screen = play_on((80, 24), edit game, "", look)
     expect screen.contains("\n Welcome back")
     expect_fill_explained([screen], look == :stencil)
@@ -351,12 +238,4 @@ test "from 40 by 24 up, not saved can be read on the slice and on each page, and
     words = unsaved_screen((columns, rows), game, key).words().list().join(" ")
     expect words.contains("│ escape close not saved │")
   }
-}
-
-test "below 80 columns, the title has a row of its own, unless there are fewer than 20 rows" {
-  var game = App.new(SliceId(7, 1))
-  tall = play_on((79, 20), edit game, "")
-  expect tall.lines()[0].trim() == "Slice 1: Garnet gneiss" and picture_rows(tall) == (1, 10)
-  short = play_on((79, 19), edit game, "")
-  expect short.starts_with("╭─ Slice 1: Garnet gneiss ─") and picture_rows(short) == (0, 14)
 }

@@ -31,6 +31,8 @@ pub fn make_move(edit game: App, move: Move) {
   }
 }
 
-pub fn follow_best_way(edit game: App) {
-  for move in best_way(game) { make_move(edit game, move) }
+// Stops this many moves short of the far edge.
+pub fn follow_best_way(edit game: App, moves_left: Size = 0) {
+  way = best_way(game)
+  for move in way.first_items(max(way.size - moves_left, 0)) { make_move(edit game, move) }
 }
