@@ -26,3 +26,11 @@ test "crystals of different seeds are different, even with one slice number and 
   expect not notebook.has_unnamed_sketch(SliceId(23, 2), olivine(5))
   expect notebook.observe(SliceId(23, 2), olivine(5), 0) and notebook.recognizes(:olivine)
 }
+
+test "a sketch isn't taken for the crystal with its id in another slice" {
+  var notebook = Notebook.new()
+  twin = Grain { id: 0, mineral: :plagioclase, extinction: 0, stripe: 2 }
+  expect notebook.observe(SliceId(7, 1), twin, 1)
+    and notebook.has_unnamed_sketch(SliceId(7, 1), twin)
+  expect not notebook.has_unnamed_sketch(SliceId(7, 2), twin)
+}

@@ -1,5 +1,6 @@
 // What u does, as the screen shows it. app.tests compares it with a model.
 import ./app { App }
+import ./notices { reminder }
 import ./samples { game_on }
 import ./slice { Spot }
 import ./slice_id { SliceId }
@@ -85,10 +86,9 @@ test "u keeps the notebook, and its message lasts until the next move" {
   expect_after(edit window, "xlu", "0° · turns 0", taken_back)
   expect window.game.notebook.grains_studied(:olivine) == 1
   expect not window.press("k").contains("take back")
-  already = "You've already sketched this crystal. Find another like it."
-  expect window.press("l").contains(already)
+  expect window.press("l").contains(reminder)
   screen = window.press("u")
-  expect screen.contains(none_left) and not screen.contains(already)
+  expect screen.contains(none_left) and not screen.contains(reminder)
   expect not window.press("l").contains("take back")
 }
 
