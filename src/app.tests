@@ -5,8 +5,7 @@ import ./whims { Whim, act, best_way, follow_best_way }
 
 test "the next slice comes from the game's own seed, and a restart stays on it" {
   set_time_limit(120s)
-  bare = Puzzle.of(bands([])) else panic("glass can be crossed")
-  var game = App.with_puzzle(SliceId(11, 6), bare)
+  var game = samples.game_on_ground(bands([]), SliceId(11, 6))
   game.dash(:right)
   game.next_slice()
   seventh = App.new(SliceId(11, 7)).crossing
@@ -57,12 +56,7 @@ test "seeds give the slices that they always have, spot for spot" {
 }
 
 // A save with a crystal and a best from another game.
-fn saved_at(place: Place) -> Save {
-  var game = samples.game_on([(:garnet, 0)])
-  for _ in 0..3 { game.dash(:right) }
-  expect game.notebook.specimens.size == 1 and game.bests.scores.size == 1
-  Save { ..game.to_save(), place }
-}
+fn saved_at(place: Place) -> Save { Save { ..samples.crossed_save(), place } }
 
 fn start_of(slice_id: SliceId) -> Place {
   Place { slice_id, pose: slice.start, turns: 0, hints: 0 }

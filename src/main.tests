@@ -3,9 +3,8 @@ import sockets { FakeSignals }
 import system { FakeEnv, FakeLog, FakeStdin, FakeStdout }
 import unix { FakeTerminal }
 import extra/tui
-import ./samples
+import /test/walkthrough { winning_keys }
 import ./screens
-import ./search
 import ./slice
 
 with Env = FakeEnv { vars: Map(), arguments: ["--seed", "7"] },
@@ -51,10 +50,8 @@ test "a slice number that's out of range is refused, with the true range" {
 test "the options that it prints are accepted, even after the highest slice" {
   set_time_limit(120s)
   run_as_written()
-  ground = App.new(SliceId(7, 4_000_000_000)).crossing.ground
-  way = search.way_across(ground, slice.start) else panic("there's a way across")
   Env.arguments = ["--seed", "7", "--slice", "4000000000"]
-  Stdin.after(1s, "{way.map(move => samples.key_for(move)).join("")}\rq")
+  Stdin.after(1s, "{winning_keys(SliceId(7, 4_000_000_000))}\rq")
   expect main() == 0
 
   words = Stdout.out.cut_bytes("again: crystals ").1 else panic("it printed no options")

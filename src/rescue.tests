@@ -1,14 +1,12 @@
 import sockets { FakeSignals }
 import system { FakeDisk }
-import ./samples
+import ./samples { in_state_folder }
 
 with Fs, Disk, FileInfo, FileControl = FakeDisk.new(),
   Signals = FakeSignals.new(),
   Rescue = Mailbox.new()
 
-fn in_state_folder() -> SaveFile { SaveFile { folder: "state/crystals" } }
-
-fn game_after(turns: Int) -> Snapshot {
+fn snapshot_after_turns(turns: Int) -> Snapshot {
   var game = samples.game_on([])
   for _ in 0..turns { game.turn(:clockwise) }
   Snapshot.of(game)
@@ -18,7 +16,7 @@ fn game_after(turns: Int) -> Snapshot {
 fn stall(time: Duration) { _ = tasks.uncanceled(forever, () => tasks.sleep(time)) }
 
 test "whenever the signal comes, the latest play is saved while the game is still stuck" {
-  games = [1, 2, 3].map(turns => game_after(turns))
+  games = [1, 2, 3].map(turns => snapshot_after_turns(turns))
   Signals.after(Duration.from_ms(each(0, 999, 1000, 1001, 2000, 2500)), :usr1)
 
   // The rule is for a sound disk, so only the order of the threads varies.
@@ -40,7 +38,7 @@ test "whenever the signal comes, the latest play is saved while the game is stil
 }
 
 test "a game with no play doesn't replace a save, even if it's offered" {
-  (played, idle) = (game_after(1), game_after(0))
+  (played, idle) = (snapshot_after_turns(1), snapshot_after_turns(0))
   in_state_folder().store(played.contents)
   Signals.after(1s, :usr1)
   sockets.receive_signals(fatal_signals, signals => {
@@ -56,7 +54,7 @@ test "a game with no play doesn't replace a save, even if it's offered" {
 test "with no signal, it saves nothing" {
   sockets.receive_signals(fatal_signals, signals => {
     run_with_rescue(signals, in_state_folder(), () => {
-      Rescue.offer(game_after(1))
+      Rescue.offer(snapshot_after_turns(1))
       stall(1s)
     })
   })

@@ -1,9 +1,11 @@
-// Slices for tests.
+// Slices, games and saves for tests.
 import random
 import ./app { App }
 import ./optics { Grain, Mineral, Phase }
 import ./puzzle { Puzzle }
 import ./rock { Rock }
+import ./save { Save }
+import ./save_file { SaveFile }
 import ./slice { Slice, Spot }
 import ./slice_id { SliceId }
 
@@ -43,11 +45,12 @@ pub fn game_on_ground(take ground: Slice, slice_id: SliceId = SliceId(7, 1)) -> 
 
 pub fn game_on(kinds: [(Mineral, Phase)]) -> App { game_on_ground(bands(kinds)) }
 
-pub table key_for(move: slice.Move) -> Str {
-  :step(:left)             => "h"
-  :step(:down)             => "j"
-  :step(:up)               => "k"
-  :step(:right)            => "l"
-  :turn(:counterclockwise) => "z"
-  :turn(:clockwise)        => "x"
+// The save of a game that has crossed slice 1 of this seed, with one best and one garnet's sketch.
+pub fn crossed_save(seed: Int = 7) -> Save {
+  var game = game_on_ground(bands([(:garnet, 0)]), SliceId(seed, 1))
+  for _ in 0..3 { game.dash(:right) }
+  expect game.notebook.specimens.size == 1 and game.bests.scores.size == 1
+  game.to_save()
 }
+
+pub fn in_state_folder() -> SaveFile { SaveFile { folder: "state/crystals" } }

@@ -1,17 +1,12 @@
 import file_details
 import system { FakeDisk, FakeEnv }
 import tasks
-import ./app
-import ./puzzle
-import ./samples
-import ./slice_id { SliceId }
+import ./samples { in_state_folder }
 
 with Fs, Disk, FileInfo, FileControl = FakeDisk.new()
 
-fn in_state_folder() -> SaveFile { SaveFile { folder: "state/crystals" } }
-
 // A game that's this many dashes into a slice of two garnets.
-fn game_after(dashes: Int) -> Save {
+fn save_after_dashes(dashes: Int) -> Save {
   var game = samples.game_on([(:garnet, 0), (:garnet, 0)])
   for _ in 0..dashes { game.dash(:right) }
   game.to_save()
@@ -31,13 +26,13 @@ test "the file is under XDG_STATE_HOME, or else HOME, or else nowhere"
 test "what's stored is loaded, from just one file" {
   file = in_state_folder()
   expect file.load() is none
-  file.store(game_after(1))
-  file.store(game_after(4))
-  expect file.load() == game_after(4) and Fs.files.keys() == ["state/crystals/save"]
+  file.store(save_after_dashes(1))
+  file.store(save_after_dashes(4))
+  expect file.load() == save_after_dashes(4) and Fs.files.keys() == ["state/crystals/save"]
 }
 
 test "a game with no play never replaces one that saves at the same time, whatever fails" {
-  (played, idle) = (game_after(4), game_after(0))
+  (played, idle) = (save_after_dashes(4), save_after_dashes(0))
   var is_stored = false
   simulate(() => {
     (is_stored, _) = tasks.all(
@@ -55,21 +50,21 @@ test "a game with no play never replaces one that saves at the same time, whatev
 test "a state folder that's a file has nothing saved, and can't be saved in" {
   Fs.files["state"] = []
   expect in_state_folder().load() is none
-  expect in_state_folder().store(game_after(1)) fails io.Error { .. }
+  expect in_state_folder().store(save_after_dashes(1)) fails io.Error { .. }
 }
 
 test "a file that can't be read isn't taken for missing, and isn't replaced" {
   file = in_state_folder()
-  file.store(game_after(1))
+  file.store(save_after_dashes(1))
   Fs.denied = ["state/crystals/save"]
   expect file.load() fails io.Error { reason: :denied, .. }
-  expect file.store(game_after(4)) fails io.Error { reason: :denied, .. }
+  expect file.store(save_after_dashes(4)) fails io.Error { reason: :denied, .. }
   Fs.denied = []
-  expect file.load() == game_after(1)
+  expect file.load() == save_after_dashes(1)
 }
 
 test "a power cut during a save leaves the old one or the new, whole" {
-  (file, before, after) = (in_state_folder(), game_after(1), game_after(4))
+  (file, before, after) = (in_state_folder(), save_after_dashes(1), save_after_dashes(4))
   file.store(before)
   Disk.power_loss_after = each(0..12)
   is_stored = {
@@ -84,16 +79,8 @@ test "a power cut during a save leaves the old one or the new, whole" {
   expect loaded == after or loaded == before and not is_stored
 }
 
-// A game that has crossed a slice of this seed, and studied its one garnet.
-fn crossed(seed: Int) -> Save {
-  ground = puzzle.Puzzle.of(samples.bands([(:garnet, 0)])) else panic("a garnet can be crossed")
-  var game = app.App.with_puzzle(SliceId(seed, 1), ground)
-  for _ in 0..3 { game.dash(:right) }
-  game.to_save()
-}
-
 test "games that save at the same time lose nothing that was saved, whatever fails" {
-  games = [1, 2, 3].map(seed => crossed(seed))
+  games = [1, 2, 3].map(seed => samples.crossed_save(seed))
   var were_stored = List<Bool>()
   simulate(() => {
     were_stored = tasks.map(games, game => {
@@ -126,8 +113,8 @@ test "a link to nothing, as the save or its folder, isn't loaded, and nothing is
 
   (file, before) = (in_state_folder(), all_names())
   expect file.load() fails _
-  expect file.store(game_after(1)) fails _
-  expect file.store_if_first(game_after(1)) fails _
+  expect file.store(save_after_dashes(1)) fails _
+  expect file.store_if_first(save_after_dashes(1)) fails _
   expect all_names() == before
 }
 
@@ -135,7 +122,7 @@ test "a folder that's a link to an empty one has nothing saved yet" {
   io.make_folders("/drive")
   io.make_folders("state")
   file_details.make_symlink("/drive", "state/crystals")
-  expect in_state_folder().load() is none and in_state_folder().store_if_first(game_after(1))
+  expect in_state_folder().load() is none and in_state_folder().store_if_first(save_after_dashes(1))
   expect Fs.files.keys() == ["/drive/save"]
 }
 
@@ -144,11 +131,11 @@ test "if the folder is a link, the save may link to a file in it by either of it
   io.make_folders("/drive")
   io.make_folders("/state")
   file_details.make_symlink("/drive", "/state/crystals")
-  file.store(game_after(1))
+  file.store(save_after_dashes(1))
   io.rename("/drive/save", "/drive/kept")
   target: Path = each("/drive/kept", "/state/crystals/kept", "../drive/kept")
   file_details.make_symlink(target, "/drive/save")
-  expect file.load() == game_after(1)
-  file.store(game_after(4))
-  expect file.load() == game_after(4) and Fs.files.keys() == ["/drive/kept"]
+  expect file.load() == save_after_dashes(1)
+  file.store(save_after_dashes(4))
+  expect file.load() == save_after_dashes(4) and Fs.files.keys() == ["/drive/kept"]
 }

@@ -5,14 +5,15 @@ import file_details
 import io
 import extra/tui
 import server/scenarios { HostProcess, becomes_true, read_file_bytes, start_command, write_file }
+import /test/walkthrough { key_for, winning_keys }
 import ./app { App }
 import ./main
 import ./optics
-import ./samples
+import ./samples { crossed_save }
 import ./save { Place, Save }
-import ./search
 import ./slice { Move, Pose, Spot }
 import ./slice_id { SliceId }
+import ./whims
 
 const path = "/state/crystals/save"
 
@@ -73,12 +74,6 @@ fn leave(game: HostProcess, way: Exit) {
 
 fn saved() -> Save {
   save.decode(read_file_bytes(path) else panic("there's no file")) else panic("it's damaged")
-}
-
-// Returns the keys for a best way across from this pose.
-fn winning_keys(slice_id: SliceId, from: Pose = slice.start) -> Text {
-  way = search.way_across(App.new(slice_id).crossing.ground, from) else panic("there's a way")
-  way.map(move => samples.key_for(move)).join("")
 }
 
 test "with no options, the game carries on where it was left" with scenarios {
@@ -198,19 +193,12 @@ fn write_save(game: Save) {
   write_file(path, save.updated(none, game) else panic("there's no file to be damaged"))
 }
 
-// Writes a save that's across slice 1 of seed 7, with a best and a sketch, and returns it.
-fn write_crossed() -> Save {
-  var game = samples.game_on([(:garnet, 0)])
-  for _ in 0..3 { game.dash(:right) }
-  write_save(game.to_save())
-  game.to_save()
-}
-
 test "the options start a slice afresh, which play makes the place, and keep the rest"
     with scenarios {
   set_time_limit(240s)
   on_a_machine(() => {
-    before = write_crossed()
+    before = crossed_save()
+    write_save(before)
     (options, seed, number, shown) = each(
       ("--slice 3", some(7), 3, "Slice 3: Gabbro"),
       ("--seed 6", some(6), 1, "Slice 1"),
@@ -245,7 +233,7 @@ test "--new with --seed is a usage error" with scenarios {
 test "--no-save has no notebook and no bests, and leaves the file as it was" with scenarios {
   set_time_limit(240s)
   on_a_machine(() => {
-    _ = write_crossed()
+    write_save(crossed_save())
     before = read_file_bytes(path)
     game = start("--no-save --seed 7")
     press(game, "n", "0 of 9")
@@ -286,7 +274,7 @@ fn expect_refusal(name: Str) {
 test "a damaged file is named and left alone, and --no-save still plays" with scenarios {
   set_time_limit(240s)
   on_a_machine(() => {
-    _ = write_crossed()
+    write_save(crossed_save())
     whole = read_file_bytes(path) else panic("it was written")
     damaged = each(copy whole[..whole.size / 2], [], concat(["hello"]))
     write_file(path, damaged)
@@ -331,20 +319,15 @@ test "every new crystal and every crossing is saved at once, and nothing else is
     var model = App.new(SliceId(6, 1), earlier.notebook), expected = earlier.to_save()
     write_save(expected)
 
-    way = search.way_across(model.crossing.ground, slice.start) else panic("there's a way")
     game = start("--seed 6")
-    for move in way {
+    for move in whims.best_way(model) {
       crystals = model.notebook.specimens.size
-      match move {
-        :step(direction) => model.step(direction)
-        :turn(spin) => model.turn(spin)
-      }
-
+      whims.make_move(edit model, move)
       if model.notebook.specimens.size > crystals or model.crossing.is_across() {
         expected = model.to_save()
       }
 
-      game.type_text(samples.key_for(move))
+      game.type_text(key_for(move))
       scenarios.wait(100ms)
       expect saved() == expected
     }
@@ -435,7 +418,7 @@ test "with nothing saved, a game saves its place even without play" with scenari
 test "without play, no options and no way of leaving change the file" with scenarios {
   set_time_limit(240s)
   on_a_machine(() => {
-    _ = write_crossed()
+    write_save(crossed_save())
     before = read_file_bytes(path)
     game = start(each("", "--seed 7", "--slice 1", "--new"))
     press(game, "hunn", "There's no turn to take back.")
@@ -458,7 +441,7 @@ test "each kind of play is enough to replace another game's place, and no other 
     write_save(left.to_save())
 
     game = start("", "stage 30°")
-    _ = write_crossed()
+    write_save(crossed_save())
     before = read_file_bytes(path)
     every_play = "hHzutr\r"
     (keys, is_play) = each(
@@ -495,7 +478,7 @@ test "a game with no play leaves a save that was made after it began" with scena
   set_time_limit(240s)
   on_a_machine(() => {
     game = start("--seed 6")
-    _ = write_crossed()
+    write_save(crossed_save())
     before = read_file_bytes(path)
 
     // It has nothing to write, so a full disk is no failure.

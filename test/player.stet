@@ -10,21 +10,6 @@ import /src/search
 import /src/slice { Move }
 import /src/slice_id { SliceId }
 
-table key(move: Move) -> Str {
-  :step(:left)             => "h"
-  :step(:down)             => "j"
-  :step(:up)               => "k"
-  :step(:right)            => "l"
-  :turn(:counterclockwise) => "z"
-  :turn(:clockwise)        => "x"
-}
-
-pub fn winning_keys(slice_id: SliceId) -> Text {
-  ground = App.new(slice_id).crossing.ground
-  way = search.way_across(ground, slice.start) else panic("there's no way across")
-  way.map(move => key(move)).join("")
-}
-
 // A script starts in an empty folder. The game saves there, and never touches its user's own file.
 pub fn saved_game() -> SaveFile { SaveFile { folder: "state/crystals" } }
 

@@ -2,6 +2,7 @@
 import /src/rock { Rock }
 import /src/slice_id { SliceId }
 import ./player { Player }
+import ./walkthrough { winning_keys }
 
 const seed = 2027
 
@@ -9,7 +10,7 @@ fn main() {
   var game = Player.start(seed)
   for index, kind in Rock.all {
     game.wait_for("Slice {index + 1}: {kind.title}")
-    game.press(player.winning_keys(SliceId(seed, index + 1)))
+    game.press(winning_keys(SliceId(seed, index + 1)))
     game.wait_for("the fewest possible!")
     game.press("\r")
   }

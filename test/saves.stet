@@ -9,6 +9,7 @@ import /src/save { Place, Save }
 import /src/slice
 import /src/slice_id { SliceId }
 import ./player { Player, saved_game }
+import ./walkthrough { winning_keys }
 
 const slices_crossed = 1000
 
@@ -57,7 +58,7 @@ fn check_speed() {
 
 fn check_games_at_once() {
   seeds = [1, 2, 3, 4]
-  ways = seeds.map(seed => player.winning_keys(SliceId(seed, 1)))
+  ways = seeds.map(seed => winning_keys(SliceId(seed, 1)))
   _ = tasks.map_index(seeds.size, at => {
     var game = Player.start(seeds[at])
     game.wait_for("Slice 1")
