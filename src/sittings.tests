@@ -1,5 +1,6 @@
 // Sittings of the real main, one after another or side by side, on a simulated machine. Each begins
-// by making a slice, which is slow, so a test reads the file where it needn't see the screen.
+// by making a slice, which is slow, so a test reads the file where it needn't see the screen. One
+// that makes more than a few slices needs a longer time limit, which only its own block can set.
 import codec
 import file_details
 import io
@@ -15,11 +16,18 @@ import ./slice { Move, Pose, Spot }
 import ./slice_id { SliceId }
 import ./whims
 
+with scenarios
+
 const path = "/state/crystals/save"
 
 // These sketch a muscovite on slice 2 of seed 6.
-const seven_keys = "xxxxxll"
+const keys_to_muscovite = "xxxxxll"
 const on_muscovite = Pose { spot: Spot { x: 2, y: 18 }, angle: 5 }
+
+const saved_message = "Your game is saved. To carry on, run crystals with no options."
+
+const no_play_message =
+  "You didn't play, so your saved game is as it was. To carry on, run crystals with no options."
 
 fn on_a_machine(scene: fn()) {
   settings = ["XDG_STATE_HOME=/state", "TERM=xterm-256color", "COLORTERM=truecolor"]
@@ -76,14 +84,30 @@ fn saved() -> Save {
   save.decode(read_file_bytes(path) else panic("there's no file")) else panic("it's damaged")
 }
 
-test "with no options, the game carries on where it was left" with scenarios {
+fn write_save(game: Save) {
+  write_file(path, save.updated(none, game) else panic("there's no file to be damaged"))
+}
+
+// Expects the game to print one line that has this name, and to play only with --no-save.
+fn expect_refusal(name: Str) {
+  for options in ["", "--seed 7"] {
+    game = start_command(options, has_terminal: true)
+    expect game.wait_for_exit(10s) == 1
+    [line] = game.terminal_output().lines() else panic("it didn't print just one line")
+    expect line.contains(name) and line.contains("--no-save") and not line.contains("\x1b")
+  }
+
+  _ = quit(start("--no-save --seed 7"))
+}
+
+test "with no options, the game carries on where it was left" {
   set_time_limit(240s)
   on_a_machine(() => {
     first = start("--seed 6 --slice 2")
-    press(first, "{seven_keys}t", "the trail")
+    press(first, "{keys_to_muscovite}t", "the trail")
     goodbye = quit(first)
     expect goodbye.contains("To play this slice again: crystals --seed 6 --slice 2")
-    expect goodbye.contains("Your game is saved. To carry on, run crystals with no options.")
+    expect goodbye.contains(saved_message)
 
     second = start("", "Welcome back")
     expect screen(second).contains("Slice 2: Granite") and not screen(second).contains("trail")
@@ -97,12 +121,10 @@ test "with no options, the game carries on where it was left" with scenarios {
   })
 }
 
-test "u takes back the turns of an earlier sitting, but not those of an earlier try"
-    with scenarios {
-  set_time_limit(240s)
+test "u takes back the turns of an earlier sitting, but not those of an earlier try" {
   on_a_machine(() => {
     first = start("--seed 6 --slice 2")
-    press(first, "zr{seven_keys}xu", "You take back a turn.")
+    press(first, "zr{keys_to_muscovite}xu", "You take back a turn.")
     _ = quit(first)
 
     second = start("", "stage 25° · turns 5")
@@ -114,12 +136,10 @@ test "u takes back the turns of an earlier sitting, but not those of an earlier 
   })
 }
 
-// The program wrote this before it had a `u`, after the seven keys and a hint.
+// The program wrote this before it had a `u`, after `keys_to_muscovite` and a hint.
 const older_file = "c0ff774583cc2e1ff92afa812d486183d85d678610d71382766be9ec0206c0011c81f3dc60847067767c678663a7050182766be9ec02068278d54ce9828badf8b2021205"
 
-test "a file from before there was a u carries on, and only later turns can be taken back"
-    with scenarios {
-  set_time_limit(240s)
+test "a file from before there was a u carries on, and only later turns can be taken back" {
   on_a_machine(() => {
     write_file(path, codec.from_hex(older_file) else panic("it's hex"))
     first = start("", "stage 25° · turns 5")
@@ -136,11 +156,10 @@ test "a file from before there was a u carries on, and only later turns can be t
   })
 }
 
-test "Ctrl-C, SIGTERM and SIGHUP save just as q does" with scenarios {
-  set_time_limit(240s)
+test "Ctrl-C, SIGTERM and SIGHUP save just as q does" {
   on_a_machine(() => {
     game = start("--seed 6 --slice 2")
-    press(game, "{seven_keys}t", "the trail")
+    press(game, "{keys_to_muscovite}t", "the trail")
     leave(game, each(Exit.all))
     expect saved().notebook.specimens.size == 1
     moves = List.filled(5, Move.turn(:clockwise)) + List.filled(2, Move.step(:right))
@@ -149,24 +168,23 @@ test "Ctrl-C, SIGTERM and SIGHUP save just as q does" with scenarios {
   })
 }
 
-test "a crystal counts once in any number of sittings, and another seed's is another"
-    with scenarios {
+test "a crystal counts once in any number of sittings, and another seed's is another" {
   set_time_limit(240s)
   on_a_machine(() => {
     first = start("--seed 6 --slice 2")
-    press(first, seven_keys, "You sketch this dark grain")
+    press(first, keys_to_muscovite, "You sketch this dark grain")
     _ = quit(first)
     expect screen(start("NO_COLOR=1", "Welcome back")).contains("Filled-in grains are bright")
 
     second = start("--seed 6 --slice 2", "stage 0° · turns 0")
-    press(second, seven_keys, "You've already sketched this crystal")
+    press(second, keys_to_muscovite, "You've already sketched this crystal")
     _ = quit(second)
     expect saved().notebook.recognized_count() == 0
     press(start("--seed 23 --slice 2"), "xxxxxxll", "You recognize muscovite!")
   })
 }
 
-test "each crossing is compared with the best from earlier sittings" with scenarios {
+test "each crossing is compared with the best from earlier sittings" {
   set_time_limit(240s)
   on_a_machine(() => {
     at_par = winning_keys(SliceId(7, 1))
@@ -189,13 +207,7 @@ test "each crossing is compared with the best from earlier sittings" with scenar
   })
 }
 
-fn write_save(game: Save) {
-  write_file(path, save.updated(none, game) else panic("there's no file to be damaged"))
-}
-
-test "the options start a slice afresh, which play makes the place, and keep the rest"
-    with scenarios {
-  set_time_limit(240s)
+test "the options start a slice afresh, which play makes the place, and keep the rest" {
   on_a_machine(() => {
     before = crossed_save()
     write_save(before)
@@ -222,16 +234,14 @@ test "the options start a slice afresh, which play makes the place, and keep the
   })
 }
 
-test "--new with --seed is a usage error" with scenarios {
-  set_time_limit(240s)
+test "--new with --seed is a usage error" {
   on_a_machine(() => {
     refusal = scenarios.run_command("--new --seed 7")
     expect refusal.exit_code == 2 and refusal.stderr.contains("--new can't go with --seed")
   })
 }
 
-test "--no-save has no notebook and no bests, and leaves the file as it was" with scenarios {
-  set_time_limit(240s)
+test "--no-save has no notebook and no bests, and leaves the file as it was" {
   on_a_machine(() => {
     write_save(crossed_save())
     before = read_file_bytes(path)
@@ -244,12 +254,11 @@ test "--no-save has no notebook and no bests, and leaves the file as it was" wit
   })
 }
 
-test "two games at once keep each other's crystals, and the last to save decides the place"
-    with scenarios {
+test "two games at once keep each other's crystals, and the last to save decides the place" {
   set_time_limit(240s)
   on_a_machine(() => {
     (six, other) = (start("--seed 6 --slice 2"), start("--seed 23 --slice 2"))
-    press(six, seven_keys, "You sketch this dark grain")
+    press(six, keys_to_muscovite, "You sketch this dark grain")
     press(other, "xxxxxxll", "You sketch this dark grain")
     _ = quit(other)
     _ = quit(six)
@@ -259,20 +268,7 @@ test "two games at once keep each other's crystals, and the last to save decides
   })
 }
 
-// Expects the game to print one line that has this name, and to play only with --no-save.
-fn expect_refusal(name: Str) {
-  for options in ["", "--seed 7"] {
-    game = start_command(options, has_terminal: true)
-    expect game.wait_for_exit(10s) == 1
-    [line] = game.terminal_output().lines() else panic("it didn't print just one line")
-    expect line.contains(name) and line.contains("--no-save") and not line.contains("\x1b")
-  }
-
-  _ = quit(start("--no-save --seed 7"))
-}
-
-test "a damaged file is named and left alone, and --no-save still plays" with scenarios {
-  set_time_limit(240s)
+test "a damaged file is named and left alone, and --no-save still plays" {
   on_a_machine(() => {
     write_save(crossed_save())
     whole = read_file_bytes(path) else panic("it was written")
@@ -283,9 +279,7 @@ test "a damaged file is named and left alone, and --no-save still plays" with sc
   })
 }
 
-test "a file that's damaged during a game is left alone, and q says so and exits with 1"
-    with scenarios {
-  set_time_limit(240s)
+test "a file that's damaged during a game is left alone, and q says so and exits with 1" {
   on_a_machine(() => {
     game = start("--seed 7")
     write_file(path, "hello")
@@ -296,11 +290,10 @@ test "a file that's damaged during a game is left alone, and q says so and exits
   })
 }
 
-test "a sketch is saved at once, with its place, and outlasts SIGKILL" with scenarios {
-  set_time_limit(240s)
+test "a sketch is saved at once, with its place, and outlasts SIGKILL" {
   on_a_machine(() => {
     game = start("--seed 6 --slice 2")
-    press(game, seven_keys, "You sketch this dark grain")
+    press(game, keys_to_muscovite, "You sketch this dark grain")
     scenarios.wait(1s)
     game.signal(:kill)
     next = start("", "stage 25° · turns 5")
@@ -309,7 +302,7 @@ test "a sketch is saved at once, with its place, and outlasts SIGKILL" with scen
   })
 }
 
-test "every new crystal and every crossing is saved at once, and nothing else is" with scenarios {
+test "every new crystal and every crossing is saved at once, and nothing else is" {
   set_time_limit(240s)
   on_a_machine(() => {
     // Every mineral has its name, so the screen reports none of the new crystals.
@@ -336,13 +329,12 @@ test "every new crystal and every crossing is saved at once, and nothing else is
   })
 }
 
-test "if saving fails, play goes on, and q says why and exits with 1" with scenarios {
-  set_time_limit(240s)
+test "if saving fails, play goes on, and q says why and exits with 1" {
   on_a_machine(() => {
     scenarios.main_host().edit_disk(disk => disk.denied = ["/state/crystals"])
     game = start("--seed 6 --slice 2")
     expect not screen(game).contains("not saved")
-    press(game, seven_keys, "not saved")
+    press(game, keys_to_muscovite, "not saved")
     expect screen(game).contains("You sketch this dark grain")
     goodbye = quit(game, exit_code: 1)
     expect goodbye.contains("can't save the game") and goodbye.contains("access is denied")
@@ -350,28 +342,20 @@ test "if saving fails, play goes on, and q says why and exits with 1" with scena
   })
 }
 
-test "not saved stays through the next slice, until a save succeeds and makes up for the rest"
-    with scenarios {
-  set_time_limit(240s)
+test "not saved stays through the next slice, until a save succeeds and makes up for the rest" {
   on_a_machine(() => {
     scenarios.main_host().edit_disk(disk => disk.free_bytes = 0)
     game = start("--seed 6")
     press(game, "{winning_keys(SliceId(6, 1))}\r", "Slice 2")
     expect screen(game).contains("not saved")
     scenarios.main_host().edit_disk(disk => disk.free_bytes = 1_000_000)
-    press(game, seven_keys, "stage 25°")
+    press(game, keys_to_muscovite, "stage 25°")
     expect becomes_true(1s, () => not screen(game).contains("not saved"))
     expect saved().bests.scores.has(SliceId(6, 1)) and quit(game).contains("is saved")
   })
 }
 
-const is_saved = "Your game is saved. To carry on, run crystals with no options."
-
-const is_as_it_was =
-  "You didn't play, so your saved game is as it was. To carry on, run crystals with no options."
-
-test "the options that the game printed don't replace the place, until there's play"
-    with scenarios {
+test "the options that the game printed don't replace the place, until there's play" {
   set_time_limit(240s)
   on_a_machine(() => {
     first = start("--seed 7 --slice 6")
@@ -381,17 +365,17 @@ test "the options that the game printed don't replace the place, until there's p
 
     idle = start("--seed 7 --slice 6")
     press(idle, "hunn", "There's no turn to take back.")
-    expect quit(idle).ends_with("\n{is_as_it_was}\r\n") and read_file_bytes(path) == before
+    expect quit(idle).ends_with("\n{no_play_message}\r\n") and read_file_bytes(path) == before
     _ = quit(start("", "stage 205° · turns 41"))
 
     played = start("--seed 7 --slice 6")
     press(played, "xu", "You take back a turn.")
-    expect quit(played).contains(is_saved)
+    expect quit(played).contains(saved_message)
     expect screen(start("", "Slice 6")).contains("stage 0° · turns 0")
   })
 }
 
-test "closing a forgotten window doesn't put the place back" with scenarios {
+test "closing a forgotten window doesn't put the place back" {
   set_time_limit(240s)
   on_a_machine(() => {
     first = start("--seed 7")
@@ -407,16 +391,14 @@ test "closing a forgotten window doesn't put the place back" with scenarios {
   })
 }
 
-test "with nothing saved, a game saves its place even without play" with scenarios {
-  set_time_limit(240s)
+test "with nothing saved, a game saves its place even without play" {
   on_a_machine(() => {
-    expect quit(start("--seed 7 --slice 3")).contains(is_saved)
+    expect quit(start("--seed 7 --slice 3")).contains(saved_message)
     expect screen(start("", "Slice 3: Gabbro")).contains("turns 0 · par 20")
   })
 }
 
-test "without play, no options and no way of leaving change the file" with scenarios {
-  set_time_limit(240s)
+test "without play, no options and no way of leaving change the file" {
   on_a_machine(() => {
     write_save(crossed_save())
     before = read_file_bytes(path)
@@ -424,13 +406,11 @@ test "without play, no options and no way of leaving change the file" with scena
     press(game, "hunn", "There's no turn to take back.")
     leave(game, each(Exit.all))
     expect read_file_bytes(path) == before
-      and game.terminal_output().ends_with("\n{is_as_it_was}\r\n")
+      and game.terminal_output().ends_with("\n{no_play_message}\r\n")
   })
 }
 
-test "each kind of play is enough to replace another game's place, and no other key is"
-    with scenarios {
-  set_time_limit(240s)
+test "each kind of play is enough to replace another game's place, and no other key is" {
   on_a_machine(() => {
     // On the muscovite at 30°, a further turn is refused, and so is a step to the right.
     var left = App.new(SliceId(6, 2))
@@ -456,7 +436,7 @@ test "each kind of play is enough to replace another game's place, and no other 
       ("n{every_play}nb{every_play}b?{every_play}?", false),
     )
     game.type_text(keys)
-    expect quit(game).contains(if is_play { is_saved } else { is_as_it_was })
+    expect quit(game).contains(if is_play { saved_message } else { no_play_message })
     expect if is_play {
       saved().place.slice_id == SliceId(6, 2)
     } else {
@@ -465,17 +445,15 @@ test "each kind of play is enough to replace another game's place, and no other 
   })
 }
 
-test "play still counts on the next slice" with scenarios {
-  set_time_limit(240s)
+test "play still counts on the next slice" {
   on_a_machine(() => {
     game = start("--seed 7")
     press(game, "{winning_keys(SliceId(7, 1))}\r", "Slice 2")
-    expect quit(game).contains(is_saved) and saved().place.slice_id == SliceId(7, 2)
+    expect quit(game).contains(saved_message) and saved().place.slice_id == SliceId(7, 2)
   })
 }
 
-test "a game with no play leaves a save that was made after it began" with scenarios {
-  set_time_limit(240s)
+test "a game with no play leaves a save that was made after it began" {
   on_a_machine(() => {
     game = start("--seed 6")
     write_save(crossed_save())
@@ -483,11 +461,11 @@ test "a game with no play leaves a save that was made after it began" with scena
 
     // It has nothing to write, so a full disk is no failure.
     if each(false, true) { scenarios.main_host().edit_disk(disk => disk.free_bytes = 0) }
-    expect quit(game).contains(is_as_it_was) and read_file_bytes(path) == before
+    expect quit(game).contains(no_play_message) and read_file_bytes(path) == before
   })
 }
 
-test "a folder on a drive that's away isn't taken for a first game" with scenarios {
+test "a folder on a drive that's away isn't taken for a first game" {
   set_time_limit(240s)
   on_a_machine(() => {
     first = start("--seed 7")
@@ -515,9 +493,7 @@ test "a folder on a drive that's away isn't taken for a first game" with scenari
   })
 }
 
-test "with a file in the folder's place, the game starts, and says on leaving that it can't save"
-    with scenarios {
-  set_time_limit(240s)
+test "with a file in the folder's place, the game starts, and says on leaving that it can't save" {
   on_a_machine(() => {
     write_file("/state/crystals", "hello")
     game = start("--seed 7")
@@ -530,8 +506,7 @@ test "with a file in the folder's place, the game starts, and says on leaving th
   })
 }
 
-test "a restart after a crossing carries on at that slice, and keeps the best" with scenarios {
-  set_time_limit(240s)
+test "a restart after a crossing carries on at that slice, and keeps the best" {
   on_a_machine(() => {
     first = start("--seed 7")
     press(first, "{winning_keys(SliceId(7, 1))}rxx", "stage 10° · turns 2")
@@ -545,9 +520,7 @@ test "a restart after a crossing carries on at that slice, and keeps the best" w
   })
 }
 
-test "the second gauge looks the way of the last step tried, until a restart or a new sitting"
-    with scenarios {
-  set_time_limit(240s)
+test "the second gauge looks the way of the last step tried, until a restart or a new sitting" {
   on_a_machine(() => {
     game = start("--seed 7")
     press(game, "xh", "Next left  the edge of the slide")
@@ -560,8 +533,7 @@ test "the second gauge looks the way of the last step tried, until a restart or 
   })
 }
 
-test "no page opens over another, and q closes a page before it quits" with scenarios {
-  set_time_limit(240s)
+test "no page opens over another, and q closes a page before it quits" {
   on_a_machine(() => {
     game = start("--seed 7")
     press(game, "n", "Notebook")
