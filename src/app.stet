@@ -1,4 +1,6 @@
 // The state of a game, and what the player can do to it. This knows nothing about the screen.
+part app_rules
+
 import random
 import ./bests { Bests, Score, are_no_worse, is_as_good }
 import ./crossing { Crossing, can_go_back, has_taken_back, is_same_try }
@@ -7,7 +9,7 @@ import ./notebook { Notebook, Specimen }
 import ./optics { Mineral }
 import ./puzzle { Puzzle }
 import ./save { Place, Save }
-import ./slice { Direction, Move, Spin }
+import ./slice { Direction, Move, Spin, is_at_far_edge }
 import ./slice_id { SliceId }
 
 // What the last key did, if that needs saying.
@@ -43,127 +45,22 @@ pub type App {
   // How many times the player has played in this sitting: by a step or a turn that wasn't refused,
   // a turn taken back, a hint, a restart or the next slice.
   pub readonly plays: Size = 0,
-  pub open_page: Page? = none,
+  pub readonly open_page: Page? = none,
   puzzle: Puzzle,
 }
   // A trail is drawn over the picture, so it must never lie on a bright grain.
   claim if @hint is some(leg) { hint.is_walkable(leg, @crossing) }
 
-  // The notebook never loses an entry, even to a restart or to the next slice.
-  claim every method { @notebook.specimens.has_all(old @notebook.specimens) }
-
-  // It gains only a grain that's underfoot and fully dark. A dash stands on two grains.
-  claim every method {
-    every specimen in @notebook.specimens {
-      (old @notebook.specimens).has(specimen)
-        or is_studying(@slice_id, @crossing, specimen)
-        or is_studying(old @slice_id, old @crossing, specimen)
-    }
-  }
-
-  // No best is lost or gets worse.
-  claim every method { are_no_worse(@bests, old @bests) }
-
-  // A new best is the crossing that has just been made, on this seed and slice.
-  claim every method {
-    every slice_id, best in @bests.scores {
-      (old @bests.scores).get(slice_id) == best
-        or slice_id == @slice_id
-          and @crossing.pose.spot.x == slice.width - 1
-          and best
-            == Score { par: @crossing.fewest_turns, turns: @crossing.turns, hints: @hints_taken }
-    }
-  }
-
-  // The game says that it sketches the grain underfoot only where the notebook gained an entry.
-  claim every method {
-    if @notice == :sketched {
-      @notebook.specimens.size > old @notebook.specimens.size
-        or old @notice == :sketched and @crossing.pose == old @crossing.pose
-    }
-  }
-
-  // It says that a crystal is already sketched only while the mote stands on one that is.
+  // The game says that a crystal is already sketched only while the mote stands on one that is.
   claim if @notice == :already_sketched { is_on_unnamed_sketch(@slice_id, @crossing, @notebook) }
 
-  // The place never changes without that counting as play.
-  claim every method {
-    @plays > old @plays
-      or @plays == old @plays
-        and (@slice_id, @hints_taken) == (old @slice_id, old @hints_taken)
-        and (@crossing.pose, @crossing.turns) == (old @crossing.pose, old @crossing.turns)
-        and @crossing.moves == old @crossing.moves
-  }
-
-  // Every slice is as hard as it should be. `App.new` claims that of the first.
-  claim every method {
-    if is_on_target(old @slice_id, old @crossing, old @puzzle) {
-      is_on_target(@slice_id, @crossing, @puzzle)
-    }
-  }
-
-// Par is within 2 of the target, both now and after a restart. The targets are spelled out, so that
-// this also checks the table of rocks, and their order in later rounds.
-spec fn is_on_target(slice_id: SliceId, crossing: Crossing, puzzle: Puzzle) -> Bool {
-  target = [8, 14, 20, 26, 34, 42][(slice_id.number - 1) % 6]
-  (crossing.fewest_turns - target).abs() <= 2
-    and (slice.turns_in(puzzle.solution) - target).abs() <= 2
-}
-
-spec fn is_studying(slice_id: SliceId, crossing: Crossing, specimen: Specimen) -> Bool {
-  crossing.ground.grain_at(crossing.pose.spot) is some(grain)
-    and grain.light(crossing.pose.angle) == :dark
-    and specimen == Specimen { slice_id, id: grain.id, mineral: grain.mineral }
-}
-
-// Whether the crystal underfoot is in the notebook, as the only one of its mineral.
-spec fn is_on_unnamed_sketch(slice_id: SliceId, crossing: Crossing, book: Notebook) -> Bool {
-  crossing.ground.grain_at(crossing.pose.spot) is some(grain)
-    and book.specimens.has(Specimen { slice_id, id: grain.id, mineral: grain.mineral })
-    and book.specimens.count(specimen => specimen.mineral == grain.mineral) < 2
-}
-
-// Whether the game says that a crystal is already sketched just when it should after a move: from
-// the step onto it until the mote leaves it, or a move is refused.
-spec fn has_reminded(before: App, after: App) -> Bool {
-  (was, now) = (before.crossing, after.crossing)
-  is_on_another = now.ground.grain_at(now.pose.spot)?.id != was.ground.grain_at(was.pose.spot)?.id
-  was.pose.spot.x == slice.width - 1
-    or (after.notice == :already_sketched)
-      == (now.pose != was.pose
-        and is_on_unnamed_sketch(before.slice_id, now, before.notebook)
-        and (is_on_another or before.notice == :already_sketched))
-}
-
-// Whether the game has done just what the rules say of this move. A move that's made puts a dark
-// grain underfoot in the notebook. One that's refused, or comes after the crossing, does nothing.
-spec fn has_played(before: App, after: App, move: Move) -> Bool {
-  (was, now) = (before.crossing, after.crossing)
-  if not is_same_try(now, was) { return false }
-  if was.pose.spot.x < slice.width - 1 and was.ground.after(was.pose, move) is some(next) {
-    now.pose == next
-      and now.moves == was.moves + [move]
-      and now.turns == was.turns + slice.turns_in([move])
-      and every specimen: Specimen {
-        if is_studying(after.slice_id, now, specimen) { after.notebook.specimens.has(specimen) }
-      }
-  } else {
-    now.pose == was.pose
-      and now.turns == was.turns
-      and now.moves == was.moves
-      and after.notebook == before.notebook
-      and after.plays == before.plays
-  }
-}
-
-// Whether a move that got the mote across has been counted, and compared with the best before it.
-spec fn has_scored(before: App, after: App) -> Bool {
-  before.crossing.pose.spot.x == slice.width - 1
-    or after.crossing.pose.spot.x < slice.width - 1
-    or after.earlier_best == before.bests.scores.get(before.slice_id)
-      and after.bests.scores.get(before.slice_id) is some(best)
-      and is_as_good(best, Score { ..best, turns: after.crossing.turns, hints: before.hints_taken })
-}
+  claim every method { loses_no_crystal(old self, self) }
+  claim every method { gains_only_studied_crystals(old self, self) }
+  claim every method { are_no_worse(@bests, old @bests) }
+  claim every method { gains_only_earned_bests(old self, self) }
+  claim every method { reports_only_new_sketches(old self, self) }
+  claim every method { counts_changes_as_play(old self, self) }
+  claim every method { stays_on_target(old self, self) }
 
 fn puzzle_of(slice_id: SliceId) -> Puzzle {
   var rng = random.stream(slice_id.seed, slice_id.number)
@@ -196,7 +93,7 @@ pub fn App.resumed(take saved: Save) -> App {
   claim result.hint is none and result.plays == 0
 
   // It's just where the player left off, unless no player could have been there.
-  claim if saved.place.pose.spot.x < slice.width - 1 {
+  claim if not is_at_far_edge(saved.place.pose) {
     (place, now) = (saved.place, result.crossing)
     if now.ground.can_stand(place.pose)
         and not slice.is_cut_off(now.ground, place.pose)
@@ -244,7 +141,7 @@ pub fn App.score(self) -> Score {
 }
 
 pub fn App.step(edit self, direction: Direction) {
-  claim has_played(old self, self, :step(direction))
+  claim obeys_move_rules(old self, self, :step(direction))
   claim has_scored(old self, self)
   claim has_reminded(old self, self)
 
@@ -290,7 +187,7 @@ pub fn App.dash(edit self, direction: Direction) {
 }
 
 pub fn App.turn(edit self, spin: Spin) {
-  claim has_played(old self, self, :turn(spin))
+  claim obeys_move_rules(old self, self, :turn(spin))
   claim has_reminded(old self, self)
 
   if @crossing.is_across() { return }
@@ -308,7 +205,7 @@ pub fn App.turn(edit self, spin: Spin) {
 
 pub fn App.take_back(edit self) {
   // It never changes the notebook, the bests or the count of hints.
-  claim if old @crossing.pose.spot.x == slice.width - 1 {
+  claim if is_at_far_edge(old @crossing.pose) {
     identical(self, old self)
   } else if slice.turns_in(old @crossing.moves) == 0 {
     identical(self, App { ..old self, notice: :nothing_to_take_back })
@@ -372,3 +269,7 @@ pub fn App.next_slice(edit self) {
   if not @crossing.is_across() { return }
   self = App { ..App.new(@slice_id.next(), @notebook, @bests), plays: @plays + 1 }
 }
+
+pub fn App.open(edit self, page: Page) { @open_page = page }
+
+pub fn App.close_page(edit self) { @open_page = none }

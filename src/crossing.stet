@@ -137,7 +137,7 @@ pub proof fn any_crossing_can_be_resumed(puzzle: Puzzle, left: Crossing) {
 pub fn Crossing.underfoot(self) -> Grain? { @ground.grain_at(@pose.spot) }
 
 pub fn Crossing.is_across(self) -> Bool {
-  claim result == (@pose.spot.x == slice.width - 1)
+  claim result == slice.is_at_far_edge(@pose)
   claim if result { @turns >= @fewest_turns }
 
   @pose.spot.is_across()

@@ -98,9 +98,12 @@ pub fn Slice.after(self, pose: Pose, move: Move) -> Pose? {
   if @can_stand(next) { next } else { none }
 }
 
+// The claims' own word for being across, which `Spot.is_across` is checked against.
+pub spec fn is_at_far_edge(pose: Pose) -> Bool { pose.spot.x == width - 1 }
+
 // Whether all of these moves are allowed, one after another, and end on the far edge.
 pub spec fn leads_across(slice: Slice, pose: Pose, moves: [Move]) -> Bool {
-  if moves.size == 0 { return pose.spot.x == width - 1 }
+  if moves.size == 0 { return is_at_far_edge(pose) }
   slice.after(pose, moves[0]) is some(next) and leads_across(slice, next, moves[1..])
 }
 

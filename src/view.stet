@@ -70,9 +70,7 @@ fn page(edit game: App, title: Str, key: Char, is_unsaved: Bool, contents: fn())
     contents()
     if is_typed('j') { ui.scroll_by(pages.scroller, 1) }
     if is_typed('k') { ui.scroll_by(pages.scroller, -1) }
-    if ui.is_pressed(:escape, help: "close") or is_typed(key) or is_typed('q') {
-      game.open_page = none
-    }
+    if ui.is_pressed(:escape, help: "close") or is_typed(key) or is_typed('q') { game.close_page() }
 
     // The page may cover the picture's own warning.
     ui.row(() => {
@@ -92,9 +90,9 @@ fn handle_keys(edit game: App) {
   if is_typed('x') { game.turn(:clockwise) }
   if is_typed('u') { game.take_back() }
   if ui.is_pressed(:enter) { game.next_slice() }
-  if is_typed('n') { game.open_page = :notebook }
-  if is_typed('b') { game.open_page = :bests }
-  if ui.is_pressed(:char('?')) { game.open_page = :help }
+  if is_typed('n') { game.open(:notebook) }
+  if is_typed('b') { game.open(:bests) }
+  if ui.is_pressed(:char('?')) { game.open(:help) }
   if is_typed('t') { game.take_hint() }
   if is_typed('r') { game.restart() }
   if is_typed('q') { ui.quit() }

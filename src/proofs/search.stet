@@ -25,7 +25,7 @@ spec fn key_after(ground: Slice, at: Int, move: Move) -> Int? {
 
 spec fn is_goal(at: Int) -> Bool {
   opaque
-  pose_of(at).spot.x == slice.width - 1
+  slice.is_at_far_edge(pose_of(at))
 }
 
 proof fn a_key_moves_with_its_poses(ground: Slice, pose: Pose, move: Move) {
