@@ -159,15 +159,7 @@ pub fn App.step(edit self, direction: Direction) {
   }
 
   @plays += 1
-
-  // The pieces of a crystal look like separate grains, so say why this one will teach nothing.
-  if @crossing.underfoot() is some(grain) and @notebook.has_unnamed_sketch(@slice_id, grain) {
-    if crystal_before != grain.id { @notice = :already_sketched }
-  } else if @notice == :already_sketched {
-    @notice = :quiet
-  }
-
-  @notice = @study()
+  @notice = study(edit @notebook, @slice_id, @crossing, crystal_before, @notice)
   if @crossing.is_across() {
     @earlier_best = @bests.scores.get(@slice_id)
     @bests.record(@slice_id, @score())
@@ -200,7 +192,37 @@ pub fn App.turn(edit self, spin: Spin) {
 
   // The trail may not be dark at the new angle.
   @hint = none
-  @notice = @study()
+  @notice = study(edit @notebook, @slice_id, @crossing, @crossing.underfoot()?.id, @notice)
+}
+
+// Call this after each move that's made. It enters the grain underfoot in the notebook, and returns
+// the notice that follows `last`. `crystal_before` is the id of the one that the mote was on.
+fn study(
+  edit book: Notebook,
+  slice_id: SliceId,
+  crossing: Crossing,
+  crystal_before: Size?,
+  last: Notice,
+) -> Notice {
+  grain = crossing.underfoot() else return without_news(last)
+
+  // The pieces of a crystal look like separate grains, so say why this one will teach nothing.
+  may_remind = crystal_before != grain.id or last == :already_sketched
+  if may_remind and book.has_unnamed_sketch(slice_id, grain) { return :already_sketched }
+
+  was_known = book.recognizes(grain.mineral)
+  is_new = book.observe(slice_id, grain, crossing.pose.angle)
+  if was_known or not is_new { return without_news(last) }
+  if book.recognizes(grain.mineral) { :recognized(grain.mineral) } else { :sketched }
+}
+
+// A discovery stays on the screen while the mote moves on, or a held key would hide it at once.
+fn without_news(last: Notice) -> Notice {
+  match last {
+    :sketched | :sketched_earlier => :sketched_earlier
+    :recognized(_) => last
+    else => :quiet
+  }
 }
 
 pub fn App.take_back(edit self) {
@@ -235,22 +257,6 @@ pub fn App.take_hint(edit self) {
   @plays += 1
   @hint = hint.next_leg(@crossing)
   @hints_taken += 1
-}
-
-// Enters the grain underfoot in the notebook, and returns what there is to say about that.
-fn App.study(edit self) -> Notice {
-  // A discovery stays on the screen while the mote moves on, or a held key would hide it at once.
-  no_news: Notice = match @notice {
-    :sketched | :sketched_earlier => :sketched_earlier
-    :recognized(_) | :already_sketched => @notice
-    else => :quiet
-  }
-
-  grain = @crossing.underfoot() else return no_news
-  was_known = @notebook.recognizes(grain.mineral)
-  is_new = @notebook.observe(@slice_id, grain, @crossing.pose.angle)
-  if was_known or not is_new { return no_news }
-  if @notebook.recognizes(grain.mineral) { :recognized(grain.mineral) } else { :sketched }
 }
 
 pub fn App.restart(edit self) {
