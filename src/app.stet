@@ -97,9 +97,9 @@ pub fn App.resumed(take saved: Save) -> App {
     (place, now) = (saved.place, result.crossing)
     if now.ground.can_stand(place.pose)
         and not slice.is_cut_off(now.ground, place.pose)
-        and slice.needs_turns(now.ground, place.pose, now.fewest_turns - place.turns) {
+        and slice.needs_turns(now.ground, place.pose, now.par - place.turns) {
       are_moves_fair = any first: slice.Pose {
-        can_go_back(now.ground, now.fewest_turns, first, place.moves, place.pose, place.turns)
+        can_go_back(now.ground, now.par, first, place.moves, place.pose, place.turns)
       }
 
       result.to_save().place == if are_moves_fair { place } else { Place { ..place, moves: [] } }
@@ -137,7 +137,7 @@ pub fn App.to_save(self) -> Save {
 }
 
 pub fn App.score(self) -> Score {
-  Score { par: @crossing.fewest_turns, turns: @crossing.turns, hints: @hints_taken }
+  Score { par: @crossing.par, turns: @crossing.turns, hints: @hints_taken }
 }
 
 pub fn App.step(edit self, direction: Direction) {

@@ -11,8 +11,7 @@ test "the next slice comes from the game's own seed, and a restart stays on it" 
   seventh = App.new(SliceId(11, 7)).crossing
   expect game.slice_id.number == 7 and game.crossing.ground == seventh.ground
   game.restart()
-  expect game.crossing.ground == seventh.ground
-    and game.crossing.fewest_turns == seventh.fewest_turns
+  expect game.crossing.ground == seventh.ground and game.crossing.par == seventh.par
 }
 
 test "after the sixth rock, the first comes round again in a new slice" {
@@ -52,7 +51,7 @@ test "seeds give the slices that they always have, spot for spot" {
     (49, 6, 44, 858617422),
   )
   crossing = App.new(SliceId(seed, slice_number)).crossing
-  expect crossing.fewest_turns == par and fingerprint(crossing.ground) == known
+  expect crossing.par == par and fingerprint(crossing.ground) == known
 }
 
 // A save with a crystal and a best from another game.
@@ -130,7 +129,7 @@ test "u goes back to just where each turn was made, and leaves a way that can't 
     expected = if was_across { before } else { noted.pop() else before }
     expect (game.crossing.pose, game.crossing.turns) == expected
     if expected != before {
-      expect game.crossing.turns + search.turn_count(best_way(game)) >= game.crossing.fewest_turns
+      expect game.crossing.turns + search.turn_count(best_way(game)) >= game.crossing.par
     }
   }
 }

@@ -23,7 +23,7 @@ spec fn gains_only_earned_bests(before: App, after: App) -> Bool {
     before.bests.scores.get(slice_id) == best
       or slice_id == after.slice_id
         and is_at_far_edge(now.pose)
-        and best == Score { par: now.fewest_turns, turns: now.turns, hints: after.hints_taken }
+        and best == Score { par: now.par, turns: now.turns, hints: after.hints_taken }
   }
 }
 
@@ -54,8 +54,7 @@ spec fn stays_on_target(before: App, after: App) -> Bool {
 // this also checks the table of rocks, and their order in later rounds.
 spec fn is_on_target(slice_id: SliceId, crossing: Crossing, puzzle: Puzzle) -> Bool {
   target = [8, 14, 20, 26, 34, 42][(slice_id.number - 1) % 6]
-  (crossing.fewest_turns - target).abs() <= 2
-    and (slice.turns_in(puzzle.solution) - target).abs() <= 2
+  (crossing.par - target).abs() <= 2 and (slice.turns_in(puzzle.solution) - target).abs() <= 2
 }
 
 spec fn is_studying(slice_id: SliceId, crossing: Crossing, specimen: Specimen) -> Bool {

@@ -6,7 +6,7 @@ import ./slice { Move, Pose, Slice, is_cut_off, leads_across, needs_turns, pose_
 
 pub type Crossing {
   pub readonly ground: Slice,
-  pub readonly fewest_turns: Size,
+  pub readonly par: Size,
   pub readonly pose: Pose = slice.start,
   pub readonly turns: Size = 0,
 
@@ -16,7 +16,8 @@ pub type Crossing {
   // Where the first of them was made.
   pub readonly first_pose: ProofOnly<Pose> = proof_only(slice.start),
 
-  // Take back every move so far, and then follow the puzzle's solution.
+  // Some way across from here, which needn't be a best one. Each change of pose puts the moves that
+  // lead back in front of it, so it's the proof that no move loses the way.
   way_on: ProofOnly<List<Move>>,
 }
   // The mote never stands on a bright grain.
@@ -26,10 +27,10 @@ pub type Crossing {
   claim leads_across(@ground, @pose, @way_on)
 
   // Nobody can beat par: the turns so far and those still needed come to at least that.
-  claim needs_turns(@ground, @pose, @fewest_turns - @turns)
+  claim needs_turns(@ground, @pose, @par - @turns)
 
   // Nor can they by taking moves back.
-  claim can_go_back(@ground, @fewest_turns, @first_pose, @moves, @pose, @turns)
+  claim can_go_back(@ground, @par, @first_pose, @moves, @pose, @turns)
 
   claim every method { is_same_try(self, old self) }
 
@@ -51,7 +52,7 @@ pub spec fn can_go_back(
 // Whether both would be just alike with all of their moves taken back.
 pub spec fn is_same_try(one: Crossing, other: Crossing) -> Bool {
   one.ground == other.ground
-    and one.fewest_turns == other.fewest_turns
+    and one.par == other.par
     and one.first_pose == other.first_pose
     and one.turns - turns_in(one.moves) == other.turns - turns_in(other.moves)
 }
@@ -72,13 +73,9 @@ pub fn Crossing.new(puzzle: Puzzle) -> Crossing {
 
   // Par can be met.
   claim leads_across(result.ground, result.pose, puzzle.solution)
-    and turns_in(puzzle.solution) == result.fewest_turns
+    and turns_in(puzzle.solution) == result.par
 
-  Crossing {
-    ground: puzzle.ground,
-    fewest_turns: puzzle.fewest_turns(),
-    way_on: proof_only(puzzle.solution),
-  }
+  Crossing { ground: puzzle.ground, par: puzzle.par(), way_on: proof_only(puzzle.solution) }
 }
 
 // Carries on from the middle of a crossing. Returns none if no player could have been there. If no
@@ -91,7 +88,7 @@ pub fn Crossing.resumed(puzzle: Puzzle, pose: Pose, turns: Size, moves: [Move] =
       and needs_turns(puzzle.ground, pose, par - turns))
   claim if result is some(resumed) {
     resumed.ground == puzzle.ground
-      and resumed.fewest_turns == par
+      and resumed.par == par
       and resumed.pose == pose
       and resumed.turns == turns
   }
@@ -114,10 +111,10 @@ pub fn Crossing.resumed(puzzle: Puzzle, pose: Pose, turns: Size, moves: [Move] =
 fn Crossing.placed(puzzle: Puzzle, pose: Pose, turns: Size) -> Crossing? {
   if not puzzle.ground.can_stand(pose) { return none }
   way = try search.way_across(puzzle.ground, pose)
-  if turns + search.turn_count(way) < puzzle.fewest_turns() { return none }
+  if turns + search.turn_count(way) < puzzle.par() { return none }
   Crossing {
     ground: puzzle.ground,
-    fewest_turns: puzzle.fewest_turns(),
+    par: puzzle.par(),
     pose,
     turns,
     first_pose: proof_only(pose),
@@ -127,7 +124,7 @@ fn Crossing.placed(puzzle: Puzzle, pose: Pose, turns: Size) -> Crossing? {
 
 // Wherever a player leaves off, they can carry on from just there.
 pub proof fn any_crossing_can_be_resumed(puzzle: Puzzle, left: Crossing) {
-  require left.ground == puzzle.ground and left.fewest_turns == turns_in(puzzle.solution)
+  require left.ground == puzzle.ground and left.par == turns_in(puzzle.solution)
 
   claim if Crossing.resumed(puzzle, left.pose, left.turns, left.moves) returns resumed {
     resumed is some(now) and now.moves == left.moves and is_same_try(now, left)
@@ -138,7 +135,7 @@ pub fn Crossing.underfoot(self) -> Grain? { @ground.grain_at(@pose.spot) }
 
 pub fn Crossing.is_across(self) -> Bool {
   claim result == slice.is_at_far_edge(@pose)
-  claim if result { @turns >= @fewest_turns }
+  claim if result { @turns >= @par }
 
   @pose.spot.is_across()
 }
@@ -174,10 +171,10 @@ pub fn Crossing.attempt(edit self, move: Move) -> Bool {
 
   next = @ground.after(@pose, move) else return false
 
-  // The way on now begins by taking this move back.
-  proof slice.a_move_can_be_taken_back(@ground, @pose, move)
+  // The way on now begins with the opposite move.
+  proof slice.the_opposite_move_leads_back(@ground, @pose, move)
   @way_on = proof_only([slice.opposite(move)] + @way_on)
-  proof slice.a_move_saves_only_its_own_turn(@ground, @pose, move, @fewest_turns - @turns)
+  proof slice.a_move_saves_only_its_own_turn(@ground, @pose, move, @par - @turns)
   proof slice.moves_join(@ground, @first_pose, @moves, [move])
   @pose = next
   @moves.push(move)
@@ -199,12 +196,12 @@ pub fn Crossing.take_back(edit self) -> Bool {
   }
 
   last_turn = @moves.find_last_where(move => move is :turn(_)) else return false
-  spec par_at_first = @fewest_turns - (@turns - turns_in(@moves))
+  spec par_at_first = @par - (@turns - turns_in(@moves))
   undone = @moves.split_off(last_turn)
   prove old @moves == @moves + undone
   proof slice.moves_join(@ground, @first_pose, @moves, undone)
   proof slice.moves_save_only_their_own_turns(@ground, @first_pose, @moves, par_at_first)
-  @pose = @ground.pose_before(@pose, undone) else panic("a move can be taken back")
+  @pose = @ground.pose_before(@pose, undone) else panic("opposite moves lead back")
 
   // The way on now begins by making these moves again.
   proof slice.a_way_can_be_longer(@ground, @pose, undone, @way_on)

@@ -8,7 +8,7 @@ fn three_bands() -> Puzzle {
 test "the solution gets across in the fewest turns" {
   var crossing = Crossing.new(three_bands())
   for move in three_bands().solution { expect not crossing.is_across() and crossing.attempt(move) }
-  expect crossing.is_across() and crossing.turns == 7 and crossing.fewest_turns == 7
+  expect crossing.is_across() and crossing.turns == 7 and crossing.par == 7
 }
 
 test "a refused turn isn't counted" {

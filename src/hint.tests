@@ -27,7 +27,7 @@ test "following the hints crosses each rock at par" {
   var rng = random.new(2)
   var crossing = Crossing.new(puzzle.generate(each(Rock.all), edit rng))
   while not crossing.is_across() { follow(edit crossing, next_leg(crossing)) }
-  expect crossing.turns == crossing.fewest_turns
+  expect crossing.turns == crossing.par
 }
 
 // The generator's first try at each of these misses its target. The last is too hard.
@@ -35,9 +35,9 @@ test "a slice that's hard to tune is still within 2 of its target, and the hints
   set_time_limit(120s)
   (seed, slice_number, target) = each((644, 4, 26), (0, 4, 26), (4, 5, 34), (160, 1, 8))
   var crossing = App.new(SliceId(seed, slice_number)).crossing
-  expect target - 2 <= crossing.fewest_turns <= target + 2
+  expect target - 2 <= crossing.par <= target + 2
   while not crossing.is_across() { follow(edit crossing, next_leg(crossing)) }
-  expect crossing.turns == crossing.fewest_turns
+  expect crossing.turns == crossing.par
 }
 
 test "a hint names the key that turns the right way" {

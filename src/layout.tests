@@ -81,7 +81,7 @@ pub fn expect_all_said(size: (Int, Int), game: App, look: Look) -> (Int?, Int?) 
   expect words_below(screen) == words_below(Window(game, (80, 24), look).screen())
   expect not screen.contains("…")
   expect screen.contains("Slice {game.slice_id.number}: {game.slice_id.rock().title}")
-  expect screen.contains("° · turns {game.crossing.turns} · par {game.crossing.fewest_turns} ")
+  expect screen.contains("° · turns {game.crossing.turns} · par {game.crossing.par} ")
   picture_rows(screen)
 }
 

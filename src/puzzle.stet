@@ -24,14 +24,15 @@ pub fn Puzzle.of(take ground: Slice) -> Puzzle? {
   Puzzle { ground, solution }
 }
 
-pub fn Puzzle.fewest_turns(self) -> Size { search.turn_count(@solution) }
+// The fewest turns that can cross the slice.
+pub fn Puzzle.par(self) -> Size { search.turn_count(@solution) }
 
 // How far par may be from the rock's target, either way.
 const par_tolerance = 2
 
 // Tuning can get stuck far from the target, so a slice that misses it is thrown away for another.
 pub fn generate(kind: Rock, edit rng: Rng) -> Puzzle {
-  claim (turns_in(result.solution) - kind.turns).abs() <= 2
+  claim (turns_in(result.solution) - kind.target).abs() <= 2
 
   loop {
     puzzle = tuned_puzzle(kind, edit rng)
@@ -39,7 +40,7 @@ pub fn generate(kind: Rock, edit rng: Rng) -> Puzzle {
   }
 }
 
-fn Puzzle.turns_off_target(self, kind: Rock) -> Int { (@fewest_turns() - kind.turns).abs() }
+fn Puzzle.turns_off_target(self, kind: Rock) -> Int { (@par() - kind.target).abs() }
 
 // How many times each crystal is offered a new angle.
 const rounds = 10

@@ -20,7 +20,7 @@ test "with seed 1, each rock's puzzle takes about as many turns as it should, an
   kind = each(Rock.all)
   puzzle = generate_by_seed(kind, 1)
   expect puzzle.ground.is_way_across(start, puzzle.solution)
-  expect (puzzle.fewest_turns() - kind.turns).abs() <= 1
+  expect (puzzle.par() - kind.target).abs() <= 1
   expect puzzle.ground.spots_along(start, puzzle.solution)
     .any(spot => { puzzle.ground.grain_at(spot)?.mineral == :plagioclase })
 }

@@ -4,9 +4,9 @@ import random { Rng }
 import ./optics { Grain, Mineral, Stripe }
 import ./slice { Slice, Spot, height, width }
 
-// These are in the order that they're played. `grain_size` is in spots, and `turns` is how many a
-// crossing should take.
-pub table Rock | title: Str      | grain_size: Int | garnets: Size | twins: Size | turns: Size {
+// These are in the order that they're played. `grain_size` is in spots, and `target` is the par
+// that a slice of it should have.
+pub table Rock | title: Str      | grain_size: Int | garnets: Size | twins: Size | target: Size {
   gneiss       | "Garnet gneiss" | 11              | 2             | 1           | 8
   granite      | "Granite"       | 9               | 1             | 3           | 14
   gabbro       | "Gabbro"        | 8               | 1             | 4           | 20

@@ -5,9 +5,9 @@ import settings
 import system { FileKind }
 import ./save { Save }
 
-// How long a save waits for another game's. The screen stands still meanwhile, and after a signal
-// the program has only a little longer than this.
-const turn_wait = 3s
+// How long a save waits while another game has the file locked. The screen stands still meanwhile,
+// and after a signal the program has only a little longer than this.
+const lock_wait = 3s
 
 // Linux gives up on a chain of links after this many.
 const max_links = 40
@@ -20,6 +20,9 @@ pub table Problem | words: LogLine {
   link_out        | "is a link that leads out of its folder"
   not_a_file      | "isn't an ordinary file"
 }
+
+// What's in the save's place, if it isn't refused.
+type Found = nothing | file
 
 pub data Unreadable { path: Text, problem: Problem }
 
@@ -64,9 +67,9 @@ fn SaveFile.linked_name(self, link: Path) -> Text? {
   if reached == real_folder or reached == names_in(@folder.display()) { name } else { none }
 }
 
-// Returns false if nothing has been saved. Fails unless the save is an ordinary file, or a link to
-// one in the same folder.
-fn SaveFile.is_there(self) -> Bool {
+// Call this before any read or write. It refuses all but an ordinary file, or a link to one in the
+// same folder, since a pipe would block and a link to nothing would pass for a first game.
+fn SaveFile.find_or_refuse(self) -> Found {
   if kind_at(@folder) == :link and io.stat(@folder) is none {
     fail unreadable(@folder, :link_to_nothing)
   }
@@ -74,8 +77,8 @@ fn SaveFile.is_there(self) -> Bool {
   var path = @path()
   for links in 0..=max_links {
     match kind_at(path) {
-      none => if links == 0 { return false } else { break }
-      some(:file) => return true
+      none => if links == 0 { return :nothing } else { break }
+      some(:file) => return :file
       some(:link) => {
         name = @linked_name(path) else fail unreadable(@path(), :link_out)
         path = "{@folder}/{name}"
@@ -89,26 +92,26 @@ fn SaveFile.is_there(self) -> Bool {
 
 // Returns none if nothing has been saved.
 pub fn SaveFile.load(self) -> Save? {
-  if not @is_there() { return none }
+  if @find_or_refuse() == :nothing { return none }
   save.decode(io.read(@path())) else fail unreadable(@path(), :damaged)
 }
 
 // Adds the game to whatever the file holds by now.
 pub fn SaveFile.store(self, game: Save) {
-  if not @is_there() { io.make_folders(@folder) }
-  io.update(@path(), wait: turn_wait, contents => {
+  if @find_or_refuse() == :nothing { io.make_folders(@folder) }
+  io.update(@path(), wait: lock_wait, contents => {
     save.updated(contents, game) else fail unreadable(@path(), :damaged)
   })
 }
 
 // Stores the game only if nothing has been saved, and returns whether it did.
 pub fn SaveFile.store_if_first(self, game: Save) -> Bool {
-  // Looking first needs no turn, and no right to write.
+  // Looking first needs no wait for another game, and no right to write.
   if @load() is not none { return false }
 
   var is_first = false
   io.make_folders(@folder)
-  io.update(@path(), wait: turn_wait, contents => {
+  io.update(@path(), wait: lock_wait, contents => {
     claim if contents is some(held) { result == held }
 
     is_first = contents is none

@@ -105,10 +105,10 @@ fn retrace(ground: Slice, arrivals: [Arrival], end: Pose, from: ProofOnly<Pose>)
     invariant leads_across(ground, pose, moves.reversed())
     invariant turns_to(arrivals, key(pose)) + turns_in(moves) == turns_to(arrivals, key(end))
 
-    proof slice.a_move_can_be_taken_back(ground, pose, slice.opposite(move))
+    proof slice.the_opposite_move_leads_back(ground, pose, slice.opposite(move))
     proof a_key_moves_with_its_poses(ground, pose, slice.opposite(move))
     moves.push(move)
-    pose = ground.after(pose, slice.opposite(move)) else panic("a move can be taken back")
+    pose = ground.after(pose, slice.opposite(move)) else panic("the opposite move leads back")
   }
 
   proof same_key_same_ways(ground, pose, from, moves.reversed())

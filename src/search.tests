@@ -101,7 +101,7 @@ fn modeled_turns_on(ground: Slice, from: Pose) -> Int? {
 test "par is the model's on real slices that can't be crossed without going back" {
   set_time_limit(120s)
   crossing = App.new(SliceId(7, each(5, 6))).crossing
-  expect crossing.fewest_turns == modeled_turns_on(crossing.ground, start)
+  expect crossing.par == modeled_turns_on(crossing.ground, start)
   expect way_across(crossing.ground, start) is some(way) and way.has(:step(:left))
 }
 

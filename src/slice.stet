@@ -184,7 +184,7 @@ pub fn Slice.pose_before(self, end: Pose, moves: [Move]) -> Pose? {
     } by {
       moves_join(self, first, moves[..at], [move])
       if pose_after(self, first, moves[..at]) is some(earlier) {
-        a_move_can_be_taken_back(self, earlier, move)
+        the_opposite_move_leads_back(self, earlier, move)
       }
     }
 
@@ -203,7 +203,7 @@ pub table opposite(move: Move) -> Move {
   :turn(:counterclockwise) => :turn(:clockwise)
 }
 
-pub proof fn a_move_can_be_taken_back(slice: Slice, pose: Pose, move: Move) {
+pub proof fn the_opposite_move_leads_back(slice: Slice, pose: Pose, move: Move) {
   require slice.can_stand(pose)
 
   claim if slice.after(pose, move) is some(next) { slice.after(next, opposite(move)) == some(pose) }

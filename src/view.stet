@@ -109,7 +109,7 @@ fn microscope(game: App, look: Look, plan: Layout, rows: Size, is_unsaved: Bool)
 
   title = " Slice {game.slice_id.number}: {game.slice_id.rock().title} "
   degrees = pose.angle * optics.notch_degrees
-  score = " stage {degrees}° · turns {crossing.turns} · par {crossing.fewest_turns} "
+  score = " stage {degrees}° · turns {crossing.turns} · par {crossing.par} "
   if plan == :narrow { ui.label(title, style: Style { bold: true }) }
   ui.canvas(height: :fixed(rows), (edit frame) => {
     eyepiece.draw(edit frame, scene)
@@ -247,7 +247,7 @@ fn result_lines(game: App) -> List<Text> {
 
 fn result_text(game: App) -> Text {
   turns = game.crossing.turns.with_noun("turn", "turns")
-  extra = game.crossing.turns - game.crossing.fewest_turns
+  extra = game.crossing.turns - game.crossing.par
   verdict = if extra == 0 { "the fewest possible" } else { "{extra.with_commas()} over par" }
   help = if game.hints_taken == 0 {
     ""

@@ -13,12 +13,11 @@ fn main() {
   seed_count = Env.args().first()?.to_int() else usual_seed_count
   seeds = List.filled_by(seed_count, seed => seed)
   for index, kind in Rock.all {
-    pars =
-      cores.map(seeds, seed => App.new(SliceId(seed, index + 1)).crossing.fewest_turns).sorted()
+    pars = cores.map(seeds, seed => App.new(SliceId(seed, index + 1)).crossing.par).sorted()
     (lowest, median, highest) = (pars[0], pars[seed_count / 2], pars[seed_count - 1])
-    exact = pars.count(par => par == kind.turns)
-    Console.print("{kind.title}: {lowest} to {highest}, and {exact} at exactly {kind.turns}")
-    if lowest < kind.turns - 2 or highest > kind.turns + 2 { panic("a par is off its target") }
-    if median != kind.turns { panic("the median par is {median}") }
+    exact = pars.count(par => par == kind.target)
+    Console.print("{kind.title}: {lowest} to {highest}, and {exact} at exactly {kind.target}")
+    if lowest < kind.target - 2 or highest > kind.target + 2 { panic("a par is off its target") }
+    if median != kind.target { panic("the median par is {median}") }
   }
 }

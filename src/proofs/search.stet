@@ -37,7 +37,7 @@ proof fn a_key_moves_with_its_poses(ground: Slice, pose: Pose, move: Move) {
   prove pose_of(key(pose)) == Pose { spot: pose.spot, angle: pose.angle % 18 }
 }
 
-// A move, and the one that takes it back, do to keys what they do to poses.
+// A move and its opposite do to keys what they do to poses.
 proof fn keys_mirror_a_move(ground: Slice, pose: Pose, move: Move) {
   require ground.can_stand(pose)
 
@@ -48,7 +48,7 @@ proof fn keys_mirror_a_move(ground: Slice, pose: Pose, move: Move) {
   }
 
   a_key_moves_with_its_poses(ground, pose, move)
-  slice.a_move_can_be_taken_back(ground, pose, move)
+  slice.the_opposite_move_leads_back(ground, pose, move)
 }
 
 proof fn same_key_same_ways(ground: Slice, a: Pose, b: Pose, moves: [Move]) {
