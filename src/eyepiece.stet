@@ -3,8 +3,8 @@ import extra/tui { Color, Frame, Style }
 import ./optics { Grain }
 import ./picture { Rgb }
 import ./slice { Column, Pose, Row, Slice, Spot }
+import ./styles { muted }
 
-const rim = Style { dim: true }
 const pointer = Style { color: :yellow, bold: true }
 
 // The mote blinks between these, so that it stands out beside a grain of any color.
@@ -161,10 +161,10 @@ pub fn terminal_color(color: Rgb) -> Color { :rgb(u8(color.red), u8(color.green)
 fn draw_border(edit frame: Frame, mote_column: Int, mote_row: Int) {
   (right, bottom) = (frame.columns - 1, frame.rows - 1)
   line = "─".repeat(max(right - 1, 0))
-  frame.put(0, 0, "╭{line}╮", rim)
-  frame.put(0, bottom, "╰{line}╯", rim)
+  frame.put(0, 0, "╭{line}╮", muted)
+  frame.put(0, bottom, "╰{line}╯", muted)
   for row in 1..bottom {
-    frame.put(0, row, "│", rim)
+    frame.put(0, row, "│", muted)
     frame.put(right, row, "»", Style { color: :green })
   }
 

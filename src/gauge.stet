@@ -4,9 +4,9 @@ import extra/tui { Run, Style }
 import ./layout { Layout }
 import ./notebook { Notebook }
 import ./optics { Angle, Grain, Light }
+import ./styles { muted }
 
 const notches_each_way = optics.quarter_turn / 2
-const muted = Style { dim: true }
 
 table bar(light: Light) -> (Str, Style) {
   :dark   => ("_", Style { color: :green, bold: true })

@@ -7,11 +7,10 @@ import ./notebook { Notebook }
 import ./optics { Grain, Mineral }
 import ./picture
 import ./slice_id { SliceId }
+import ./styles { bold, muted }
 
 // The name of the part of a page that scrolls.
 pub const scroller = "lines"
-
-const muted = Style { dim: true }
 
 const keys: [(Str, Str); 8] = [
   ("arrows, h j k l", "walk, or with Shift dash to the next grain"),
@@ -44,10 +43,7 @@ pub fn help(look: Look) {
   // A stencil's help is longer, and with this row it wouldn't fit 80 by 24.
   if look != :stencil { ui.label("") }
   for (key, action) in keys {
-    ui.styled_text([
-      Run { text: key.pad_end(17), style: Style { bold: true } },
-      Run { text: action },
-    ])
+    ui.styled_text([Run { text: key.pad_end(17), style: bold }, Run { text: action }])
   }
 }
 
@@ -60,7 +56,7 @@ pub fn best_crossings(listed: [MapEntry<SliceId, Score>]) {
   ui.scroll_list(scroller, listed.size, height: :fit, index => {
     (slice_id, best) = (listed[index].key, listed[index].value)
     heading = "Seed {slice_id.seed}, slice {slice_id.number}: {slice_id.rock().title}"
-    ui.text(heading, style: Style { bold: true })
+    ui.text(heading, style: bold)
     ui.text("par {best.par} · {best.text()}")
   })
 }
@@ -87,7 +83,7 @@ fn entry(mineral: Mineral, heading: Str, note: Str) {
   ui.row(gap: 1, () => {
     ui.column(() => for _ in 0..2 { ui.styled_text(swatch(mineral), wraps: false) })
     ui.column(width: :fill, () => {
-      ui.text(heading, style: Style { bold: true })
+      ui.text(heading, style: bold)
       ui.text(note)
     })
   })

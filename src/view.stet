@@ -9,11 +9,11 @@ import ./layout { Layout }
 import ./optics
 import ./pages
 import ./slice { Direction, Pose, Spot }
+import ./styles { bold, muted, warning }
 
 const blink = 400ms
 const spin_time = 200ms  // for each notch
 
-const warning = Style { color: :red, bold: true }
 const unsaved_text = " not saved "
 
 const walking_keys: [(Direction, Key, Char, Char); 4] = [
@@ -110,14 +110,12 @@ fn microscope(game: App, look: Look, plan: Layout, rows: Size, is_unsaved: Bool)
   title = " Slice {game.slice_id.number}: {game.slice_id.rock().title} "
   degrees = pose.angle * optics.notch_degrees
   score = " stage {degrees}° · turns {crossing.turns} · par {crossing.par} "
-  if plan == :narrow { ui.label(title, style: Style { bold: true }) }
+  if plan == :narrow { ui.label(title, style: bold) }
   ui.canvas(height: :fixed(rows), (edit frame) => {
     eyepiece.draw(edit frame, scene)
     score_column = frame.columns - 2 - score.char_count()
     frame.put(score_column, 0, score, Style {})
-    if plan == :wide and 2 + title.size <= score_column {
-      frame.put(2, 0, title, Style { bold: true })
-    }
+    if plan == :wide and 2 + title.size <= score_column { frame.put(2, 0, title, bold) }
 
     // It keeps to the far end of the lower border from the mark that points at the mote.
     if is_unsaved {
@@ -142,7 +140,7 @@ fn gauges(game: App, plan: Layout) {
   if crossing.ground.next_border(crossing.pose.spot, game.facing) is some(spot) {
     gauge_for(game, title, spot, plan)
   } else {
-    message("{title.pad_end(11)}the edge of the slide", Style { dim: true }, plan.gauge_rows)
+    message("{title.pad_end(11)}the edge of the slide", muted, plan.gauge_rows)
   }
 }
 
@@ -214,7 +212,7 @@ fn advice_line(game: App, plan: Layout) {
   }
 
   keys = "arrows go · z x turn · u undo · t hint{gap}n notes · r restart · ? help · q quit"
-  message(keys, Style { dim: true }, plan.advice_rows)
+  message(keys, muted, plan.advice_rows)
 }
 
 fn hint_text(leg: Hint, mote: Spot) -> Text {
