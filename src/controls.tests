@@ -1,5 +1,4 @@
 // What each key does on the slice.
-import ./app { App }
 import ./samples { game_on }
 import ./save { Save }
 import ./slice { Spot }

@@ -1,16 +1,19 @@
 // The pages that open over the slice.
 import extra/term_ui as ui
 import extra/tui { Run, Style }
+import ./app { App, Page }
 import ./bests { Score }
+import ./controls
 import ./eyepiece { Look }
 import ./notebook { Notebook }
 import ./optics { Grain, Mineral }
 import ./picture
 import ./slice_id { SliceId }
-import ./styles { bold, muted }
+import ./styles { bold, muted, warning }
+import ./wording
 
 // The name of the part of a page that scrolls.
-pub const scroller = "lines"
+const scroller = "lines"
 
 const keys: [(Str, Str); 8] = [
   ("arrows, h j k l", "walk, or with Shift dash to the next grain"),
@@ -31,7 +34,33 @@ const paragraphs: [Str; 2] = [
   "Stand on two grains of a mineral while they're fully dark, and you'll recognize it. The gauges then show how far to turn for any grain of it. The pieces of a crystal count as one, even if they lie apart.",
 ]
 
-pub fn help(look: Look) {
+pub fn show(edit game: App, page: Page, look: Look, is_unsaved: Bool) {
+  ui.dialog("page", title_of(page, game.notebook), width: :fixed(80), () => {
+    match page {
+      :help => ui.scroll(scroller, height: :fit, () => help(look))
+      :notebook => ui.scroll(scroller, height: :fit, () => notebook_entries(game.notebook))
+      :bests => best_crossings(game.bests.listed(game.slice_id.seed))
+    }
+
+    controls.handle_page_keys(edit game, page, scroller)
+
+    // The page may cover the picture's own warning.
+    ui.row(() => {
+      ui.column(width: :fill, () => ui.key_help())
+      if is_unsaved { ui.label(wording.unsaved_text, style: warning) }
+    })
+  })
+}
+
+fn title_of(page: Page, book: Notebook) -> Text {
+  match page {
+    :help => "When the Crystals Go Dark"
+    :notebook => "Notebook: {book.recognized_count()} of {Mineral.all.size} minerals"
+    :bests => "Best crossings"
+  }
+}
+
+fn help(look: Look) {
   ui.text(goal)
   if look == :stencil { ui.text(stencil_key) }
 
@@ -48,7 +77,7 @@ pub fn help(look: Look) {
 }
 
 // There may be thousands, so only those in view are laid out.
-pub fn best_crossings(listed: [MapEntry<SliceId, Score>]) {
+fn best_crossings(listed: [MapEntry<SliceId, Score>]) {
   if listed.is_empty() {
     return ui.text("No bests yet. Get across a slice to set one.")
   }
@@ -61,7 +90,7 @@ pub fn best_crossings(listed: [MapEntry<SliceId, Score>]) {
   })
 }
 
-pub fn notebook_entries(book: Notebook) {
+fn notebook_entries(book: Notebook) {
   for mineral in Mineral.all {
     studied = book.grains_studied(mineral)
     if studied == 0 {

@@ -1,5 +1,4 @@
 // The help, the notebook and the bests, and how a page opens, scrolls and closes.
-import ./app { App }
 import ./bests { Bests }
 import ./samples { game_on }
 import ./slice
