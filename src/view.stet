@@ -5,11 +5,10 @@ import ./app { App, Notice }
 import ./controls
 import ./eyepiece { Look, Scene }
 import ./gauge
-import ./hint { Hint }
 import ./layout { Layout }
 import ./optics
 import ./pages
-import ./slice { Direction, Pose, Spot }
+import ./slice { Pose, Spot }
 import ./styles { bold, muted, warning }
 import ./wording { unsaved_text }
 
@@ -18,17 +17,19 @@ const spin_time = 200ms  // for each notch
 
 // This runs again after every key or timer, so the state may only change inside a handler.
 pub fn show(edit game: App, look: Look, is_unsaved: Bool = false) {
+  result = wording.result_lines(game)
   ui.with_size((columns, rows) => {
-    plan = layout.for_screen(columns, rows)
+    plan = layout.for_screen(columns, rows, result.join(" ").size)
     free_rows = rows - plan.text_rows()
     (width, height) = eyepiece.full_size(eyepiece.best_zoom(columns, free_rows))
     shown_rows = max(min(height, free_rows), 0)
     margins = (max(columns - width, 0) / 2, max(free_rows - height, 0) / 2)
     ui.column(padding: margins, () => {
       microscope(game, look, plan, shown_rows, is_unsaved)
-      gauges(game, plan)
-      notice_line(game, look, plan)
-      advice_line(game, plan)
+      gauge_for(game, "Underfoot", game.crossing.pose.spot, plan)
+      if plan.next_grain > 0 { next_grain_gauge(game, plan) }
+      notice_line(game, look, result, plan.notice)
+      advice_line(game, plan.advice)
     })
   })
 
@@ -46,12 +47,12 @@ fn microscope(game: App, look: Look, plan: Layout, rows: Size, is_unsaved: Bool)
   scene = Scene { look, ground: crossing.ground, pose, is_mote_lit, trail }
 
   (title, score) = (wording.title_text(game), wording.score_text(game, pose.angle))
-  if plan == :narrow { ui.label(title, style: bold) }
+  if plan.title > 0 { ui.label(title, style: bold) }
   ui.canvas(height: :fixed(rows), (edit frame) => {
     eyepiece.draw(edit frame, scene)
     score_column = frame.columns - 2 - score.char_count()
     frame.put(score_column, 0, score, Style {})
-    if plan == :wide and 2 + title.size <= score_column { frame.put(2, 0, title, bold) }
+    if plan.title == 0 and 2 + title.size <= score_column { frame.put(2, 0, title, bold) }
 
     // It keeps to the far end of the lower border from the mark that points at the mote.
     if is_unsaved {
@@ -67,16 +68,13 @@ fn shown_angle(game: App) -> optics.Angle {
   optics.turned(game.crossing.pose.angle, notches)
 }
 
-fn gauges(game: App, plan: Layout) {
+fn next_grain_gauge(game: App, plan: Layout) {
   crossing = game.crossing
-  gauge_for(game, "Underfoot", crossing.pose.spot, plan)
-
-  if result_takes_gauge_row(game, plan) { return }
   title = "Next {game.facing}"
   if crossing.ground.next_border(crossing.pose.spot, game.facing) is some(spot) {
     gauge_for(game, title, spot, plan)
   } else {
-    message("{title.pad_end(11)}the edge of the slide", muted, plan.gauge_rows)
+    message("{title.pad_end(11)}the edge of the slide", muted, plan.next_grain)
   }
 }
 
@@ -92,15 +90,14 @@ fn message(text: Str, style: Style, rows: Size) {
   ui.column(height: :fixed(rows), padding: (1, 0), () => ui.text(text, style))
 }
 
-fn notice_line(game: App, look: Look, plan: Layout) {
+fn notice_line(game: App, look: Look, result: [Text], rows: Size) {
   if game.crossing.is_across() {
-    rows = plan.notice_rows + if result_takes_gauge_row(game, plan) { plan.gauge_rows } else { 0 }
-    text = wording.result_lines(game).join(if rows == 1 { " " } else { "\n" })
+    text = result.join(if rows == 1 { " " } else { "\n" })
     return message(text, Style { color: :green, bold: true }, rows)
   }
 
   text = wording.notice_text(game.notice, look)
-  message(text, Style { color: notice_color(game.notice) }, plan.notice_rows)
+  message(text, Style { color: notice_color(game.notice) }, rows)
 }
 
 table notice_color(notice: Notice) -> tui.Color {
@@ -112,16 +109,8 @@ table notice_color(notice: Notice) -> tui.Color {
   :already_sketched                                => :cyan
 }
 
-// A result and a best may be too long for one row. They then take the second gauge's too, since at
-// the far edge that has no grain to show.
-fn result_takes_gauge_row(game: App, plan: Layout) -> Bool {
-  plan == :wide
-    and game.crossing.is_across()
-    and wording.result_lines(game).join(" ").size >= layout.wide_columns
-}
-
-fn advice_line(game: App, plan: Layout) {
-  gap = if plan.advice_rows > 1 { "\n" } else { " · " }
+fn advice_line(game: App, rows: Size) {
+  gap = if rows > 1 { "\n" } else { " · " }
   (text, style) = if game.crossing.is_across() {
     (wording.keys_once_across.join(gap), Style {})
   } else if game.hint is some(leg) {
@@ -130,5 +119,5 @@ fn advice_line(game: App, plan: Layout) {
     (wording.keys_in_play.join(gap), muted)
   }
 
-  message(text, style, plan.advice_rows)
+  message(text, style, rows)
 }

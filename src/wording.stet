@@ -63,7 +63,9 @@ pub fn hint_text(leg: Hint, mote: Spot) -> Text {
   "Follow the trail, and at its end {presses}."
 }
 
+// Returns the result and how it compares with the best, or no lines until the mote is across.
 pub fn result_lines(game: App) -> List<Text> {
+  if not game.crossing.is_across() { return [] }
   best = game.earlier_best else return [result_text(game)]
   comparison = if game.score().beats(best) { "A new best!" } else { "Best: {best.text()}." }
   [result_text(game), comparison]
