@@ -4,11 +4,7 @@ import net
 import tasks
 import unix
 import extra/tui
-import /src/app { App }
 import /src/save_file { SaveFile }
-import /src/search
-import /src/slice { Move }
-import /src/slice_id { SliceId }
 
 // A script starts in an empty folder. The game saves there, and never touches its user's own file.
 pub fn saved_game() -> SaveFile { SaveFile { folder: "state/crystals" } }
