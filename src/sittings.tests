@@ -100,6 +100,22 @@ fn expect_refusal(name: Str) {
   _ = quit(start("--no-save --seed 7"))
 }
 
+test "the example in README.md runs as shown" {
+  on_a_machine(() => {
+    game = start("--seed 7", "stage 0° · turns 0 · par 8")
+    press(game, "LL", "Too bright to stand on.")
+    press(game, "xx", "You sketch this dark grain in your notebook.")
+    press(game, "JLJLKKL", "stage 10° · turns 2")
+    press(game, "zzKKKK", "stage 0° · turns 4")
+    expect screen(game).contains("Too bright to stand on.")
+    press(game, "xHKKL", "Underfoot  biotite")
+    press(game, "xLLJ", "stage 10° · turns 6")
+    press(game, "xxJLJLJLL", "Across in 8 turns, the fewest possible!")
+    expect quit(game)
+      == "To play this slice again: crystals --seed 7 --slice 1\r\n{saved_message}\r\n"
+  })
+}
+
 test "with no options, the game carries on where it was left" {
   set_time_limit(240s)
   on_a_machine(() => {
