@@ -31,10 +31,10 @@ None.
 - The second gauge looks the way of the last step that was tried, even one that was refused or taken back. It looks right in a new try, and when I carry on.
 - A hint lasts until the stage turns or a turn is taken back, and says "From here" only while the mote is at the end of its trail. Every press of `t` is counted in the result.
 - With 16 colors or none, the mote and a hint's trail each take a whole character, so at the smallest size they hide the other spot in it. A hint therefore says the last step before a turn in words.
-- The news of a sketch or a name stays up as the mote moves on, until there's other news, a refusal or a `u`. The reminder that a crystal is already sketched comes only with a step from glass or another crystal. Neither comes back once it has been replaced.
+- The news of a sketch or a name stays up as the mote moves on, until there's other news, a refusal or a `u`. The reminder that a crystal is already sketched replaces it, and comes only with a step from glass or another crystal. After a refusal or a `u`, neither comes back by itself.
 - Below 80 columns, the title has a row of its own, each gauge takes two rows with one character to a notch, and the other words wrap. They get ten rows whatever they say. Below 20 rows, they go back to four, and are cut off.
 - A result and its best that are too long for one row of 80 columns also take the row of the second gauge.
-- An open page takes all the keys, so no other page opens over it. Escape, `q` or the key that opened it closes it.
+- While a page is open, the slice's keys do nothing, and no other page opens over it. Escape, `q` or the key that opened it closes it.
 - "not saved" is on the picture's lower border, and on the last row of an open page.
 
 ### The notebook and the bests
